@@ -1,0 +1,21 @@
+# Notes
+
+## Open questions
+The brief doesn't settle these. Each says what the service does until the owner decides.
+- **Are a manager's "own claims" their pantry's, or only those that they made?** Their pantry's,
+  since a pantry's managers spend one share and cover for each other.
+- **Who may recall a lot?** Any of the food bank's staff, so that a recall never waits for the right
+  person. It can't be undone, even if it was a mistake.
+- **Can a lot be corrected, after a miscount or for spoiled cases?** No. Record extra cases as
+  another lot. The only way to withdraw cases is to recall the whole lot.
+
+## Rules that must always hold
+1. **A case is never promised twice.** A lot's claims never add up to more than it had, even when
+   several people claim the last cases at once.
+2. **No claim takes a pantry over its share for the week,** even when its managers claim at once.
+3. **Once a lot is recalled, nobody can claim it or collect it.**
+4. **The recall list names every pantry that ever claimed or collected the lot,** with how much it
+   has and whom to phone, however long ago that was.
+5. **A pantry never collects more than it claimed,** and food that it has collected can't be
+   canceled off the record.
+6. **A manager sees and changes only their own pantry's claims,** and nobody does another role's job.
