@@ -1,0 +1,81 @@
+// Who is calling, and which rows they may reach. A handler's first parameter is one of the callers
+// here, and a statement takes each table from one of the functions here.
+
+import error
+import json { Json }
+import keys
+import sql { Row }
+import server/auth
+import server/db { Tx }
+import server/http { SignedIn }
+import server/row
+import server/row_ids { Id }
+import server/tables
+import server/verbs
+
+// ## Signing in
+
+pub type Role = manager | warehouse | coordinator | admin
+pub Role is Json
+pub Role is Row
+
+pub data Account is Json, Row { id: Id<Accounts>, name: Text, role: Role }
+
+// The first migration adds this account.
+const admin_id: Str = "1"
+
+// The roles are separate jobs and not ranks, so each caller's `admit` reads the account's role.
+const no_rank = 0
+
+data TokenOwner is Row { id: Int }
+
+// The admin's token is a setting. Every other is stored, as its hash.
+pub fn sign_in(request: http.SignInRequest, admin_token: keys.Key) -> auth.SignIn<Text> {
+  proof = auth.verify_key("ADMIN_TOKEN", request.bearer(), admin_token) catch e {
+    return auth.key_unavailable(e)
+  }
+
+  if proof is not none {
+    return auth.by_proof_lookup(proof, _ => :found(copy admin_id, no_rank))
+  }
+
+  auth.by_hash(request.bearer(), hash => {
+    owner = Accounts.whole().find_by_token<TokenOwner>("token_hash", hash) else return :unknown
+    :found("{owner.id}", no_rank)
+  })
+}
+
+// ## Callers
+
+fn account_with_role(edit tx: Tx, by: SignedIn<Text>, allowed: [Role]) -> Account {
+  claim if succeeds { allowed.has(result.role) }
+
+  id = by.id.to_int() else panic("sign_in only returns numbers")
+  account = row.required(tx.find<Account>(Accounts.rows(), id))
+  if not allowed.has(account.role) { fail error.forbidden("Your role may not do that.") }
+  account
+}
+
+// Anyone who has a token.
+pub check User { pub account: Account }
+
+pub User is verbs.Caller<Text> {
+  checks = ["account"]
+  fn admit(take by: SignedIn<Text>, _given: (), edit tx: Tx) -> User {
+    User { account: account_with_role(edit tx, by, Role.all) }
+  }
+}
+
+// ## Tables
+
+pub type Accounts {}
+
+Accounts is tables.Shared {
+  name = "account"
+  fixed = ["role"]
+}
+
+pub Accounts is row_ids.Table {
+  Key = Int
+  fn column() -> row_ids.Column { Accounts.whole().ids_in("id") }
+}
