@@ -8,7 +8,6 @@ import sql { Row }
 import server/auth
 import server/db { Tx }
 import server/http { SignedIn }
-import server/row
 import server/row_ids { Id }
 import server/tables
 import server/verbs
@@ -51,7 +50,10 @@ fn account_with_role(edit tx: Tx, by: SignedIn<Text>, allowed: [Role]) -> Accoun
   claim if succeeds { allowed.has(result.role) }
 
   id = by.id.to_int() else panic("sign_in only returns numbers")
-  account = row.required(tx.find<Account>(Accounts.rows(), id))
+
+  // The token may have been revoked since sign-in, while the request's body was arriving.
+  active = Accounts.rows().where("role = 'admin' or token_hash is not null")
+  account = tx.find<Account>(active, id) else fail error.new(401, code: "token_revoked")
   if not allowed.has(account.role) { fail error.forbidden("Your role may not do that.") }
   account
 }
@@ -63,6 +65,17 @@ pub User is verbs.Caller<Text> {
   checks = ["account"]
   fn admit(take by: SignedIn<Text>, _given: (), edit tx: Tx) -> User {
     User { account: account_with_role(edit tx, by, Role.all) }
+  }
+}
+
+// Whoever holds ADMIN_TOKEN.
+pub check Admin {}
+
+pub Admin is verbs.Caller<Text> {
+  checks = ["admin"]
+  fn admit(take by: SignedIn<Text>, _given: (), edit tx: Tx) -> Admin {
+    _ = account_with_role(edit tx, by, [:admin])
+    Admin {}
   }
 }
 
@@ -78,4 +91,9 @@ Accounts is tables.Shared {
 pub Accounts is row_ids.Table {
   Key = Int
   fn column() -> row_ids.Column { Accounts.whole().ids_in("id") }
+}
+
+// The admin's own account is left out, so that ADMIN_TOKEN stays the only way to be the admin.
+pub fn accounts(_: Admin) -> sql.Writable<Accounts, sql.Everyone> {
+  Accounts.rows().restrict_to("role <> 'admin'")
 }

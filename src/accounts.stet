@@ -1,9 +1,47 @@
-// The routes for accounts.
-import server/db { Tx }
-import server/http
+// The admin adds accounts, and hands out and revokes their tokens.
+import error
+import json { Json }
+import server/auth
+import server/db { Page, Tx }
+import server/http { Created }
+import server/row
 import server/verbs { Verbs }
-import ./access { Account, User }
+import ./access { Account, Admin, Role, User }
+import ./fields { Name, Paging }
 
-pub fn add_routes(edit router: http.Router<Text>) { router.query("GET /me", show_own_account) }
+pub fn add_routes(edit router: http.Router<Text>) {
+  router.query("GET /me", show_own_account)
+  router.query("GET /accounts", list_accounts)
+  router.change("POST /accounts", add_account)
+
+  // A token is never stored, so a retry can't be sent the same one. It gets a new one.
+  router.change("POST /accounts/:id/token", replace_token, key: :ignored)
+  router.change("DELETE /accounts/:id/token", revoke_token, key: :ignored)
+}
 
 fn show_own_account(user: User, edit _tx: Tx) -> Account { user.account }
+
+fn list_accounts(admin: Admin, edit tx: Tx, paging: Paging) -> Page<Account> {
+  tx.page<Account>(access.accounts(admin), "id", paging.page())
+}
+
+data NewAccount is Json { name: Name, role: Role }
+
+fn add_account(admin: Admin, edit tx: Tx, new: NewAccount) -> Created<Account> {
+  error.check(new.role != :admin, "There is only one admin.")
+  Created(row.required(tx.execute_one<Account>("""
+    insert into {access.accounts(admin)} (name, role) values ({new.name}, {new.role}) returning *
+    """)))
+}
+
+// The account's last token stops working.
+fn replace_token(admin: Admin, edit tx: Tx, id: Int) -> http.Response {
+  token = auth.new_token()
+  tx.must_change("update {access.accounts(admin)} set token_hash = {token.hash} where id = {id}")
+  http.json_with_token(201, "token", token)
+}
+
+// The account itself stays, since it's on the record of what its owner did.
+fn revoke_token(admin: Admin, edit tx: Tx, id: Int) {
+  tx.must_change("update {access.accounts(admin)} set token_hash = null where id = {id}")
+}

@@ -1,5 +1,6 @@
 // What the tests share. They run the real server beside an empty database, on a simulated network
 // and a clock that starts on Monday 2027-03-01, just after 09:00 UTC.
+import json
 import keys { FakeKeys }
 import server/db { Schema }
 import server/scenarios { TestClient, as_user }
@@ -21,3 +22,13 @@ pub fn with_token(name: Str, token: Str) -> TestClient {
 }
 
 pub fn admin() -> TestClient { with_token("admin", admin_token) }
+
+// Adds an account, and returns a client who is signed in to it.
+fn add_account(name: Str, body: Str) -> TestClient {
+  id = admin().post("/accounts", body).int_at("id")
+  with_token(name, admin().post("/accounts/{id}/token", "").text_at("token"))
+}
+
+pub fn add_staff(name: Str, role: Str) -> TestClient {
+  add_account(name, json.object().put("name", name).put("role", role).finish())
+}
