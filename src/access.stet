@@ -18,7 +18,8 @@ pub type Role = manager | warehouse | coordinator | admin
 pub Role is Json
 pub Role is Row
 
-pub data Account is Json, Row { id: Id<Accounts>, name: Text, role: Role }
+// A manager has a pantry. Everyone else is the food bank's staff, and has none.
+pub data Account is Json, Row { id: Id<Accounts>, name: Text, role: Role, pantry_id: Int? }
 
 // The first migration adds this account.
 const admin_id: Str = "1"
@@ -68,6 +69,16 @@ pub User is verbs.Caller<Text> {
   }
 }
 
+pub check Coordinator {}
+
+pub Coordinator is verbs.Caller<Text> {
+  checks = ["coordinator"]
+  fn admit(take by: SignedIn<Text>, _given: (), edit tx: Tx) -> Coordinator {
+    _ = account_with_role(edit tx, by, [:coordinator])
+    Coordinator {}
+  }
+}
+
 // Whoever holds ADMIN_TOKEN.
 pub check Admin {}
 
@@ -79,13 +90,22 @@ pub Admin is verbs.Caller<Text> {
   }
 }
 
+// Returns the one pantry whose rows this user may reach, or none if they may reach every pantry's.
+fn User.confined_to(self) -> Int? {
+  claim (result is none) == (@account.role != :manager)
+  claim if result is not none { result == @account.pantry_id }
+
+  if @account.role != :manager { return none }
+  @account.pantry_id else panic("a constraint gives each manager a pantry")
+}
+
 // ## Tables
 
 pub type Accounts {}
 
 Accounts is tables.Shared {
   name = "account"
-  fixed = ["role"]
+  fixed = ["role", "pantry_id"]
 }
 
 pub Accounts is row_ids.Table {
@@ -97,3 +117,18 @@ pub Accounts is row_ids.Table {
 pub fn accounts(_: Admin) -> sql.Writable<Accounts, sql.Everyone> {
   Accounts.rows().restrict_to("role <> 'admin'")
 }
+
+pub type Pantries {}
+Pantries is tables.Shared { name = "pantry" }
+
+pub Pantries is row_ids.Table {
+  Key = Int
+  fn column() -> row_ids.Column { Pantries.whole().ids_in("id") }
+}
+
+pub fn visible_pantries(user: User) -> sql.Rows<Pantries> {
+  all = Pantries.rows().read_only()
+  if user.confined_to() is some(pantry_id) { all.where("id = {pantry_id}") } else { all }
+}
+
+pub fn pantries_to_edit(_: Coordinator) -> sql.Writable<Pantries, sql.Everyone> { Pantries.rows() }

@@ -25,12 +25,18 @@ fn list_accounts(admin: Admin, edit tx: Tx, paging: Paging) -> Page<Account> {
   tx.page<Account>(access.accounts(admin), "id", paging.page())
 }
 
-data NewAccount is Json { name: Name, role: Role }
+data NewAccount is Json { name: Name, role: Role, pantry_id: Int? = none }
 
 fn add_account(admin: Admin, edit tx: Tx, new: NewAccount) -> Created<Account> {
   error.check(new.role != :admin, "There is only one admin.")
+  error.check(
+    (new.role == :manager) == (new.pantry_id is not none),
+    "A manager needs a pantry_id, and nobody else may have one.",
+  )
+
   Created(row.required(tx.execute_one<Account>("""
-    insert into {access.accounts(admin)} (name, role) values ({new.name}, {new.role}) returning *
+    insert into {access.accounts(admin)} (name, role, pantry_id)
+    values ({new.name}, {new.role}, {new.pantry_id}) returning *
     """)))
 }
 

@@ -1,6 +1,6 @@
 import keys
 import server/scenarios { anonymous }
-import ./scene { add_staff, admin, fake_keys, with_server, with_token }
+import ./scene { FoodBank, add_staff, admin, fake_keys, with_server, with_token }
 
 with scenarios
 with Keys, keys.KeyChecks = fake_keys()
@@ -47,5 +47,17 @@ test "ADMIN_TOKEN is the only way to be the admin" {
 test "a name can't be blank" {
   with_server(() => {
     expect admin().post("/accounts", `{"name":" ","role":"warehouse"}`).status() == 400
+  })
+}
+
+test "a manager belongs to a pantry that exists, and staff belong to none" {
+  with_server(() => {
+    north = FoodBank().add_pantry("North")
+    expect north.manager.get("/me").int_at("pantry_id") == north.id
+
+    expect admin().post("/accounts", `{"name":"a","role":"manager"}`).status() == 400
+    expect admin().post("/accounts", `{"name":"a","role":"warehouse","pantry_id":1}`).status()
+      == 400
+    expect admin().post("/accounts", `{"name":"a","role":"manager","pantry_id":9}`).status() == 409
   })
 }

@@ -22,5 +22,18 @@ pub Migrations is db.Schema {
         insert into account (name, role) values ('admin', 'admin')
         """,
     ),
+    db.step(
+      "create_pantry",
+      """
+        create table pantry (
+          id bigserial primary key,
+          name text not null unique,
+          contact_name text not null,
+          phone text not null);
+        alter table account
+          add pantry_id bigint references pantry,
+          add constraint manager_has_pantry check ((role = 'manager') = (pantry_id is not null))
+        """,
+    ),
   ]
 }

@@ -32,3 +32,28 @@ fn add_account(name: Str, body: Str) -> TestClient {
 pub fn add_staff(name: Str, role: Str) -> TestClient {
   add_account(name, json.object().put("name", name).put("role", role).finish())
 }
+
+pub fn add_manager(name: Str, pantry_id: Int) -> TestClient {
+  body = json.object().put("name", name).put("role", "manager").put("pantry_id", pantry_id)
+  add_account(name, body.finish())
+}
+
+pub fn pantry_body(name: Str, phone: Str = "555-0100") -> Text {
+  json.object().put("name", name).put("contact_name", "{name}'s cook").put("phone", phone).finish()
+}
+
+pub data FoodBank { coordinator: TestClient, warehouse: TestClient }
+
+pub fn FoodBank.new() -> FoodBank {
+  FoodBank {
+    coordinator: add_staff("cora", "coordinator"),
+    warehouse: add_staff("wes", "warehouse"),
+  }
+}
+
+pub data Pantry { id: Int, manager: TestClient }
+
+pub fn FoodBank.add_pantry(self, name: Str) -> Pantry {
+  id = @coordinator.post("/pantries", pantry_body(name)).int_at("id")
+  Pantry { id, manager: add_manager("{name}'s manager", id) }
+}
