@@ -69,6 +69,15 @@ pub User is verbs.Caller<Text> {
   }
 }
 
+pub check Warehouse { pub id: Id<Accounts> }
+
+pub Warehouse is verbs.Caller<Text> {
+  checks = ["warehouse"]
+  fn admit(take by: SignedIn<Text>, _given: (), edit tx: Tx) -> Warehouse {
+    Warehouse { id: account_with_role(edit tx, by, [:warehouse]).id }
+  }
+}
+
 pub check Coordinator {}
 
 pub Coordinator is verbs.Caller<Text> {
@@ -132,3 +141,20 @@ pub fn visible_pantries(user: User) -> sql.Rows<Pantries> {
 }
 
 pub fn pantries_to_edit(_: Coordinator) -> sql.Writable<Pantries, sql.Everyone> { Pantries.rows() }
+
+pub type Lots {}
+
+Lots is tables.Shared {
+  name = "lot"
+  fixed = ["product", "source", "case_grams", "cases"]
+}
+
+pub Lots is row_ids.Table {
+  Key = Int
+  fn column() -> row_ids.Column { Lots.whole().ids_in("id") }
+}
+
+// Every user may see every lot.
+pub fn lots() -> sql.Rows<Lots> { Lots.rows().read_only() }
+
+pub fn lots_to_record(_: Warehouse) -> sql.Writable<Lots, sql.Everyone> { Lots.rows() }

@@ -35,5 +35,20 @@ pub Migrations is db.Schema {
           add constraint manager_has_pantry check ((role = 'manager') = (pantry_id is not null))
         """,
     ),
+    db.step(
+      "create_lot",
+      """
+        create table lot (
+          id bigserial primary key,
+          product text not null,
+          source text not null,
+          case_grams bigint not null check (case_grams > 0),
+          cases bigint not null check (cases > 0),
+          cases_left bigint not null,
+          recorded_by bigint not null references account,
+          recorded_at timestamptz not null default now(),
+          constraint stock_in_range check (cases_left between 0 and cases))
+        """,
+    ),
   ]
 }

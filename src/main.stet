@@ -14,11 +14,13 @@ import server/http
 import ./access
 import ./accounts
 import ./database
+import ./lots
 import ./pantries
 
 fn add_routes(edit router: http.Router<Text>) {
   accounts.add_routes(edit router)
   pantries.add_routes(edit router)
+  lots.add_routes(edit router)
   router.health("/healthz", () => true)
 }
 

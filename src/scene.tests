@@ -57,3 +57,20 @@ pub fn FoodBank.add_pantry(self, name: Str) -> Pantry {
   id = @coordinator.post("/pantries", pantry_body(name)).int_at("id")
   Pantry { id, manager: add_manager("{name}'s manager", id) }
 }
+
+pub fn lot_body(product: Str, cases: Int, case_grams: Int) -> Text {
+  json.object()
+    .put("product", product)
+    .put("source", "Hill Farm")
+    .put("cases", cases)
+    .put("case_grams", case_grams)
+    .finish()
+}
+
+pub fn FoodBank.add_lot(self, cases: Int, case_grams: Int = 1000, product: Str = "Beans") -> Int {
+  @warehouse.post("/lots", lot_body(product, cases, case_grams)).int_at("id")
+}
+
+pub fn FoodBank.cases_left(self, lot_id: Int) -> Int {
+  @warehouse.get("/lots/{lot_id}").int_at("cases_left")
+}

@@ -1,0 +1,52 @@
+// Warehouse staff record lots. A lot is a batch of one product from one source, in equal cases.
+import error
+import json { Json }
+import sql { Row }
+import server/db { Page, Tx }
+import server/http { Created }
+import server/row
+import server/row_ids { Id }
+import server/verbs { Verbs }
+import ./access { Lots, User, Warehouse }
+import ./fields { CaseGrams, Cases, Name, Paging }
+
+pub fn add_routes(edit router: http.Router<Text>) {
+  router.query("GET /lots", list_lots)
+  router.query("GET /lots/:id", show_lot)
+  router.change("POST /lots", record_lot)
+}
+
+pub data Lot is Json, Row {
+  id: Id<Lots>,
+  product: Text,
+  source: Text,
+  case_grams: Int,
+  cases: Int,
+  cases_left: Int,  // not yet claimed
+  recorded_at: Moment,
+}
+
+data Filter is http.Query { search: Name? = none }
+
+fn list_lots(_: User, edit tx: Tx, filter: Filter, paging: Paging) -> Page<Lot> {
+  var rows = access.lots()
+  if filter.search is some(words) {
+    pattern = "%{db.escape_like(words)}%"
+    rows = rows.where("(product ilike {pattern} or source ilike {pattern})")
+  }
+
+  tx.page<Lot>(rows, "id desc", paging.page())
+}
+
+fn show_lot(_: User, edit tx: Tx, id: Int) -> Lot { error.found(tx.find<Lot>(access.lots(), id)) }
+
+data NewLot is Json { product: Name, source: Name, case_grams: CaseGrams, cases: Cases }
+
+fn record_lot(staff: Warehouse, edit tx: Tx, new: NewLot) -> Created<Lot> {
+  Created(row.required(tx.execute_one<Lot>("""
+    insert into {access.lots_to_record(staff)}
+      (product, source, case_grams, cases, cases_left, recorded_by)
+    values ({new.product}, {new.source}, {new.case_grams}, {new.cases}, {new.cases}, {staff.id})
+    returning *
+    """)))
+}
