@@ -19,3 +19,7 @@ The brief doesn't settle these. Each says what the service does until the owner 
 5. **A pantry never collects more than it claimed,** and food that it has collected can't be
    canceled off the record.
 6. **A manager sees and changes only their own pantry's claims,** and nobody does another role's job.
+
+## Other rules
+- Recalling a lot again succeeds, and keeps the first recall's time and reason.
+- Every signed-in user sees every lot, with how many cases are left and why it was recalled.

@@ -69,6 +69,16 @@ pub User is verbs.Caller<Text> {
   }
 }
 
+// Anyone who works for the food bank, and not for a pantry.
+pub check Staff { pub id: Id<Accounts> }
+
+pub Staff is verbs.Caller<Text> {
+  checks = ["staff"]
+  fn admit(take by: SignedIn<Text>, _given: (), edit tx: Tx) -> Staff {
+    Staff { id: account_with_role(edit tx, by, [:warehouse, :coordinator, :admin]).id }
+  }
+}
+
 pub check Warehouse { pub id: Id<Accounts> }
 
 pub Warehouse is verbs.Caller<Text> {
@@ -158,3 +168,6 @@ pub Lots is row_ids.Table {
 pub fn lots() -> sql.Rows<Lots> { Lots.rows().read_only() }
 
 pub fn lots_to_record(_: Warehouse) -> sql.Writable<Lots, sql.Everyone> { Lots.rows() }
+
+// package.stet lets only ledger.stet call this.
+pub fn lots_for_ledger() -> sql.Writable<Lots, sql.Everyone> { Lots.rows() }

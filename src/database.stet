@@ -1,5 +1,6 @@
 // The tables, and the rules that the database itself keeps.
 import server/db
+import server/db_rules
 import server/idempotency_sql
 
 pub type Migrations {}
@@ -50,5 +51,18 @@ pub Migrations is db.Schema {
           constraint stock_in_range check (cases_left between 0 and cases))
         """,
     ),
+    db.step(
+      "add_recall",
+      """
+        alter table lot
+          add recalled_at timestamptz,
+          add recalled_by bigint references account,
+          add recall_reason text,
+          add constraint recall_is_whole
+            check (num_nulls(recalled_at, recalled_by, recall_reason) in (0, 3));
+        create index lot_on_offer on lot (id) where cases_left > 0 and recalled_at is null
+        """,
+    ),
+    db_rules.on_update("recalled_lot_is_frozen", "lot", "old.recalled_at is null"),
   ]
 }

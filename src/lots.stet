@@ -24,12 +24,15 @@ pub data Lot is Json, Row {
   cases: Int,
   cases_left: Int,  // not yet claimed
   recorded_at: Moment,
+  recalled_at: Moment?,
+  recall_reason: Text?,
 }
 
-data Filter is http.Query { search: Name? = none }
+data Filter is http.Query { search: Name? = none, available: Bool = false }
 
 fn list_lots(_: User, edit tx: Tx, filter: Filter, paging: Paging) -> Page<Lot> {
   var rows = access.lots()
+  if filter.available { rows = rows.where("cases_left > 0 and recalled_at is null") }
   if filter.search is some(words) {
     pattern = "%{db.escape_like(words)}%"
     rows = rows.where("(product ilike {pattern} or source ilike {pattern})")

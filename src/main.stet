@@ -16,11 +16,13 @@ import ./accounts
 import ./database
 import ./lots
 import ./pantries
+import ./recalls
 
 fn add_routes(edit router: http.Router<Text>) {
   accounts.add_routes(edit router)
   pantries.add_routes(edit router)
   lots.add_routes(edit router)
+  recalls.add_routes(edit router)
   router.health("/healthz", () => true)
 }
 
@@ -39,9 +41,9 @@ pub fn main() {
   // Check the settings first, since a migration can't be undone.
   http_config.validate(host)
 
-  // Transactions behave as if they ran one at a time, across all copies of the server. So what a
-  // handler has checked is still true when it commits.
-  var opened = db.open_from_settings(db.all_serializable())
+  // When a popular lot arrives, everyone claims it at once. At this level they queue on the locks
+  // that ledger.stet takes, where serializable transactions would conflict and start over.
+  var opened = db.open_from_settings(db.all_read_committed())
   opened.migrate<database.Migrations>()
 
   // Up to four cores serve requests. They share what's created above, and the database's

@@ -3,7 +3,7 @@
 import json
 import keys { FakeKeys }
 import server/db { Schema }
-import server/scenarios { TestClient, as_user }
+import server/scenarios { Reply, TestClient, as_user }
 import server/test_db
 import ./database
 import ./main
@@ -73,4 +73,8 @@ pub fn FoodBank.add_lot(self, cases: Int, case_grams: Int = 1000, product: Str =
 
 pub fn FoodBank.cases_left(self, lot_id: Int) -> Int {
   @warehouse.get("/lots/{lot_id}").int_at("cases_left")
+}
+
+pub fn recall(client: TestClient, lot_id: Int, reason: Str = "Listeria") -> Reply {
+  client.post("/lots/{lot_id}/recall", json.object().put("reason", reason).finish())
 }
