@@ -23,3 +23,4 @@ The brief doesn't settle these. Each says what the service does until the owner 
 ## Other rules
 - Recalling a lot again succeeds, and keeps the first recall's time and reason.
 - Every signed-in user sees every lot, with how many cases are left and why it was recalled.
+- A share takes effect at once, and stands every week until it's changed. A new pantry's is zero.

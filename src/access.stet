@@ -171,3 +171,17 @@ pub fn lots_to_record(_: Warehouse) -> sql.Writable<Lots, sql.Everyone> { Lots.r
 
 // package.stet lets only ledger.stet call this.
 pub fn lots_for_ledger() -> sql.Writable<Lots, sql.Everyone> { Lots.rows() }
+
+pub type Shares {}
+
+Shares is tables.Shared {
+  name = "share"
+  fixed = ["pantry_id"]
+}
+
+pub fn visible_shares(user: User) -> sql.Rows<Shares> {
+  all = Shares.rows().read_only()
+  if user.confined_to() is some(pantry_id) { all.where("pantry_id = {pantry_id}") } else { all }
+}
+
+pub fn shares_to_edit(_: Coordinator) -> sql.Writable<Shares, sql.Everyone> { Shares.rows() }

@@ -64,5 +64,13 @@ pub Migrations is db.Schema {
         """,
     ),
     db_rules.on_update("recalled_lot_is_frozen", "lot", "old.recalled_at is null"),
+    db.step(
+      "create_share",
+      """
+        create table share (
+          pantry_id bigint primary key references pantry,
+          weekly_grams bigint not null check (weekly_grams >= 0))
+        """,
+    ),
   ]
 }

@@ -8,6 +8,7 @@ pub type Name = Text
 // These limits are far above any real delivery. They keep every weight exact in any JSON reader.
 pub type Cases = Int where 1 <= it <= 1_000_000
 pub type CaseGrams = Int where 1 <= it <= 10_000_000
+pub type ShareGrams = Int where 0 <= it <= 1_000_000_000_000
 
 // A list's `after` and `limit`, from the query string.
 pub type Paging = owned.Wanted<100>

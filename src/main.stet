@@ -8,6 +8,7 @@ import cores
 import keys
 import settings
 import system
+import tzdata
 import server/config
 import server/db { Db }
 import server/http
@@ -17,12 +18,14 @@ import ./database
 import ./lots
 import ./pantries
 import ./recalls
+import ./shares
 
 fn add_routes(edit router: http.Router<Text>) {
   accounts.add_routes(edit router)
   pantries.add_routes(edit router)
   lots.add_routes(edit router)
   recalls.add_routes(edit router)
+  shares.add_routes(edit router)
   router.health("/healthz", () => true)
 }
 
@@ -35,6 +38,9 @@ pub fn main() {
   if not keys.has_min_size(admin_token, 16) {
     fail config.invalid("ADMIN_TOKEN", "it's under 16 bytes, so it could be guessed")
   }
+
+  time_zone = tzdata.load(Env.get("TIME_ZONE") else "UTC")
+    else fail config.invalid("TIME_ZONE", "it isn't a zone's name, such as America/Chicago")
 
   http_config = http.Config { max_body: 65_536 }
 
@@ -50,7 +56,7 @@ pub fn main() {
   // connections. Each has its own copy of anything that's created inside this call
   // (`stet doc SERVICE.cores`).
   cores.each(config.core_count(port), _ => {
-    with Db = opened {
+    with Db = opened, settings.Given = settings.give(time_zone) {
       http.serve(
         host,
         port,

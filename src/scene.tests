@@ -53,8 +53,9 @@ pub fn FoodBank.new() -> FoodBank {
 
 pub data Pantry { id: Int, manager: TestClient }
 
-pub fn FoodBank.add_pantry(self, name: Str) -> Pantry {
+pub fn FoodBank.add_pantry(self, name: Str, share: Int? = none) -> Pantry {
   id = @coordinator.post("/pantries", pantry_body(name)).int_at("id")
+  if share is some(grams) { expect set_share(@coordinator, id, grams).status() == 200 }
   Pantry { id, manager: add_manager("{name}'s manager", id) }
 }
 
@@ -78,3 +79,9 @@ pub fn FoodBank.cases_left(self, lot_id: Int) -> Int {
 pub fn recall(client: TestClient, lot_id: Int, reason: Str = "Listeria") -> Reply {
   client.post("/lots/{lot_id}/recall", json.object().put("reason", reason).finish())
 }
+
+pub fn set_share(client: TestClient, pantry_id: Int, grams: Int) -> Reply {
+  client.put("/pantries/{pantry_id}/share", json.object().put("weekly_grams", grams).finish())
+}
+
+pub fn Pantry.share(self) -> Reply { @manager.get("/pantries/{@id}/share") }

@@ -1,0 +1,41 @@
+import keys
+import server/scenarios { day, kill, move_clock, start }
+import ./scene { FoodBank, fake_keys, set_share, with_server }
+
+with scenarios
+with Keys, keys.KeyChecks = fake_keys()
+
+test "only a coordinator sets a share, and other pantries don't see it" {
+  with_server(() => {
+    bank = FoodBank()
+    (north, south) = (bank.add_pantry("North"), bank.add_pantry("South"))
+    for client in [north.manager, bank.warehouse] {
+      expect set_share(client, north.id, 5000).status() == 403
+    }
+
+    expect north.share().int_at("weekly_grams") == 0
+    for grams in [5000, 3000] {
+      expect set_share(bank.coordinator, north.id, grams).status() == 200
+      expect north.share().int_at("weekly_grams") == grams
+    }
+
+    expect south.manager.get("/pantries/{north.id}/share").status() == 404
+    expect set_share(bank.coordinator, north.id, -1).status() == 400
+    expect set_share(bank.coordinator, 99, 5000).status() == 404
+  })
+}
+
+test "a share stands from week to week, and TIME_ZONE says when a week begins" {
+  with_server(() => {
+    north = FoodBank().add_pantry("North", share: 5000)
+    expect north.share().text_at("week") == "2027-03-01"
+
+    move_clock(day * 6 + 16h)  // It's 01:00 on Monday in UTC, and still Sunday in Chicago.
+    expect north.share().text_at("week") == "2027-03-08"
+    expect north.share().int_at("weekly_grams") == 5000
+
+    kill()
+    start(["TIME_ZONE=America/Chicago"])
+    expect north.share().text_at("week") == "2027-03-01"
+  })
+}
