@@ -4,15 +4,13 @@
 // until it commits. Times are taken from clock_timestamp(), since now() is when the transaction
 // began, which may be before the change that it waited for.
 import error
-import sql { Row }
 import server/db { Tx }
 import ./access { Staff }
-
-pub data Stock is Row { is_recalled: Bool }
+import ./allotment { Stock }
 
 pub fn lock_lot(edit tx: Tx, lot_id: Int) -> Stock {
   error.found(tx.one<Stock>("""
-    select recalled_at is not null as is_recalled
+    select case_grams, cases_left, recalled_at is not null as is_recalled
     from {access.lots_for_ledger()} where id = {lot_id} for no key update
     """))
 }

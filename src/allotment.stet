@@ -1,0 +1,35 @@
+// Decides what a pantry may have. These are plain functions of what the ledger has read.
+import sql { Row }
+import ./fields { CaseGrams, Cases, ShareGrams }
+
+pub data Stock is Row { case_grams: CaseGrams, cases_left: Size, is_recalled: Bool }
+
+// A pantry's share, and the weight that counts against it this week.
+pub data Allowance { weekly_grams: ShareGrams, used_grams: Size }
+
+// More may have been used than the share allows, if it was lowered during the week.
+pub fn Allowance.remaining_grams(self) -> Int {
+  claim result >= 0
+  claim result == @weekly_grams - @used_grams or (result == 0 and @used_grams > @weekly_grams)
+
+  max(@weekly_grams - @used_grams, 0)
+}
+
+pub type Refusal = recalled | not_enough_stock(cases_left: Int) | over_share(remaining_grams: Int)
+
+pub fn claim_refusal(stock: Stock, allowance: Allowance, cases: Cases) -> Refusal? {
+  // A claim is granted exactly when the lot is safe, and it fits both the stock and the share.
+  claim (result is none)
+    == (not stock.is_recalled
+      and cases <= stock.cases_left
+      and allowance.used_grams + cases * stock.case_grams <= allowance.weekly_grams)
+
+  // Nobody is told to try a smaller amount of unsafe food.
+  claim (result is some(:recalled)) == stock.is_recalled
+
+  if stock.is_recalled { return :recalled }
+  if cases > stock.cases_left { return :not_enough_stock(stock.cases_left) }
+  remaining = allowance.remaining_grams()
+  if cases * stock.case_grams > remaining { return :over_share(remaining) }
+  none
+}
