@@ -24,3 +24,7 @@ The brief doesn't settle these. Each says what the service does until the owner 
 - Recalling a lot again succeeds, and keeps the first recall's time and reason.
 - Every signed-in user sees every lot, with how many cases are left and why it was recalled.
 - A share takes effect at once, and stands every week until it's changed. A new pantry's is zero.
+- If a share is lowered below what the pantry has claimed that week, those claims stand, and it can
+  make no more.
+- A claim is granted whole or not at all. If it fits neither the stock nor the share, the refusal
+  names the stock.

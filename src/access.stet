@@ -69,6 +69,17 @@ pub User is verbs.Caller<Text> {
   }
 }
 
+pub check Manager { pub user: User, pub pantry_id: Int }
+
+pub Manager is verbs.Caller<Text> {
+  checks = ["manager"]
+  fn admit(take by: SignedIn<Text>, _given: (), edit tx: Tx) -> Manager {
+    user = User { account: account_with_role(edit tx, by, [:manager]) }
+    pantry_id = user.confined_to() else panic("a manager is confined to a pantry")
+    Manager { user, pantry_id }
+  }
+}
+
 // Anyone who works for the food bank, and not for a pantry.
 pub check Staff { pub id: Id<Accounts> }
 
@@ -185,3 +196,28 @@ pub fn visible_shares(user: User) -> sql.Rows<Shares> {
 }
 
 pub fn shares_to_edit(_: Coordinator) -> sql.Writable<Shares, sql.Everyone> { Shares.rows() }
+
+pub fn share_to_lock(manager: Manager) -> sql.Writable<Shares, sql.Everyone> {
+  Shares.rows().where("pantry_id = {manager.pantry_id}")
+}
+
+pub type Claims {}
+
+Claims is tables.Shared {
+  name = "claim"
+  fixed = ["lot_id", "pantry_id", "week", "cases"]
+}
+
+pub Claims is row_ids.Table {
+  Key = Int
+  fn column() -> row_ids.Column { Claims.whole().ids_in("id") }
+}
+
+// Staff reach every pantry's claims, and a manager only their own pantry's. package.stet lets only
+// ledger.stet call this.
+pub fn claims_for_ledger(user: User) -> sql.Writable<Claims, sql.Everyone> {
+  pantry_id = user.confined_to() else return Claims.rows()
+  Claims.rows().restrict_to("pantry_id = {pantry_id}")
+}
+
+pub fn visible_claims(user: User) -> sql.Rows<Claims> { claims_for_ledger(user).read_only() }

@@ -1,4 +1,5 @@
 // Decides what a pantry may have. These are plain functions of what the ledger has read.
+import error
 import sql { Row }
 import ./fields { CaseGrams, Cases, ShareGrams }
 
@@ -6,6 +7,8 @@ pub data Stock is Row { case_grams: CaseGrams, cases_left: Size, is_recalled: Bo
 
 // A pantry's share, and the weight that counts against it this week.
 pub data Allowance { weekly_grams: ShareGrams, used_grams: Size }
+
+pub fn Allowance.no_share() -> Allowance { Allowance { weekly_grams: 0, used_grams: 0 } }
 
 // More may have been used than the share allows, if it was lowered during the week.
 pub fn Allowance.remaining_grams(self) -> Int {
@@ -16,6 +19,16 @@ pub fn Allowance.remaining_grams(self) -> Int {
 }
 
 pub type Refusal = recalled | not_enough_stock(cases_left: Int) | over_share(remaining_grams: Int)
+
+pub fn Refusal.error(self) -> error.Error {
+  match self {
+    :recalled => error.conflict("The lot has been recalled.", code: "recalled")
+    :not_enough_stock(cases) =>
+      error.conflict("Cases left in the lot: {cases}.", code: "not_enough_stock")
+    :over_share(grams) =>
+      error.conflict("Grams left of this week's share: {grams}.", code: "over_share")
+  }
+}
 
 pub fn claim_refusal(stock: Stock, allowance: Allowance, cases: Cases) -> Refusal? {
   // A claim is granted exactly when the lot is safe, and it fits both the stock and the share.

@@ -72,5 +72,49 @@ pub Migrations is db.Schema {
           weekly_grams bigint not null check (weekly_grams >= 0))
         """,
     ),
+    db.step(
+      "create_claim",
+      """
+        create table claim (
+          id bigserial primary key,
+          lot_id bigint not null references lot,
+          pantry_id bigint not null references pantry,
+          week date not null,
+          cases bigint not null check (cases > 0),
+          collected_cases bigint not null default 0 check (collected_cases >= 0),
+          canceled_cases bigint not null default 0 check (canceled_cases >= 0),
+          waiting_cases bigint not null
+            generated always as (cases - collected_cases - canceled_cases) stored,
+          claimed_by bigint not null references account,
+          claimed_at timestamptz not null default now(),
+          constraint no_more_than_claimed check (waiting_cases >= 0));
+        create index claim_by_lot on claim (lot_id, id);
+        create index claim_by_pantry on claim (pantry_id, id);
+        create index claim_by_week on claim (pantry_id, week);
+        create index claim_waiting on claim (id) where waiting_cases > 0
+        """,
+    ),
+    // A claim has to take its cases from the lot's row, so it can't be added to a frozen lot.
+    db_rules.always(
+      "stock_adds_up",
+      "lot",
+      """
+        cases - cases_left = (
+          select coalesce(sum(claim.cases - claim.canceled_cases), 0) from claim
+          where claim.lot_id = lot.id)
+        """,
+    ),
+    // This is only checked for a new claim, since a share may be lowered below what's been claimed.
+    db_rules.on_insert(
+      "claim_fits_share",
+      "claim",
+      """
+        (select weekly_grams from share where share.pantry_id = new.pantry_id) >= (
+          select sum((claim.cases - claim.canceled_cases) * lot.case_grams)
+          from claim join lot on lot.id = claim.lot_id
+          where claim.pantry_id = new.pantry_id and claim.week = new.week
+            and lot.recalled_at is null)
+        """,
+    ),
   ]
 }

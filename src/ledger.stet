@@ -1,12 +1,14 @@
-// The locks and the writes that change a lot once it has been recorded.
+// The locks and the writes that change a lot or its claims.
 //
-// Every change to a lot is made under its lock, so what a handler has read of the lot stays true
-// until it commits. Times are taken from clock_timestamp(), since now() is when the transaction
-// began, which may be before the change that it waited for.
+// Every such change is made under the lot's lock, so what a handler has read of the lot stays true
+// until it commits. A new claim also holds its pantry's share, and takes that lock first.
 import error
+import time { Date }
 import server/db { Tx }
-import ./access { Staff }
-import ./allotment { Stock }
+import server/row
+import ./access { Manager, Staff, User }
+import ./allotment { Allowance, Stock }
+import ./fields { Cases, ShareGrams }
 
 pub fn lock_lot(edit tx: Tx, lot_id: Int) -> Stock {
   error.found(tx.one<Stock>("""
@@ -15,6 +17,39 @@ pub fn lock_lot(edit tx: Tx, lot_id: Int) -> Stock {
     """))
 }
 
+// Locks the share, so that a pantry's claims on different lots take turns.
+pub fn lock_share(edit tx: Tx, manager: Manager, week: Date) -> Allowance {
+  weekly_grams = tx.one<ShareGrams>(
+    "select weekly_grams from {access.share_to_lock(manager)} for no key update"
+  ) else return Allowance.no_share()
+
+  // This has to be a later statement, to see the claims that were committed during the wait.
+  Allowance { weekly_grams, used_grams: used_grams(edit tx, manager.user, manager.pantry_id, week) }
+}
+
+// Returns the weight that counts against a pantry's share. Canceled and recalled cases don't.
+pub fn used_grams(edit tx: Tx, user: User, pantry_id: Int, week: Date) -> Size {
+  row.required(tx.one<Size>("""
+    select coalesce(sum((claim.cases - claim.canceled_cases) * lot.case_grams), 0)::bigint
+    from {access.visible_claims(user)} join {access.lots()} on lot.id = claim.lot_id
+    where claim.pantry_id = {pantry_id} and claim.week = {week} and lot.recalled_at is null
+    """))
+}
+
+// Returns the new claim's id.
+pub fn add_claim(edit tx: Tx, manager: Manager, lot_id: Int, week: Date, cases: Cases) -> Int {
+  tx.must_change(
+    "update {access.lots_for_ledger()} set cases_left = cases_left - {cases} where id = {lot_id}"
+  )
+
+  row.required(tx.execute_one<Int>("""
+    insert into {access.claims_for_ledger(manager.user)} (lot_id, pantry_id, week, cases, claimed_by)
+    values ({lot_id}, {manager.pantry_id}, {week}, {cases}, {manager.user.account.id}) returning id
+    """))
+}
+
+// The time isn't now(), which is when the transaction began. That may be before a claim that it
+// waited for, which would then seem to have followed the recall.
 pub fn recall(edit tx: Tx, staff: Staff, lot_id: Int, reason: Str) {
   tx.must_change("""
     update {access.lots_for_ledger()}

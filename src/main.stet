@@ -14,6 +14,7 @@ import server/db { Db }
 import server/http
 import ./access
 import ./accounts
+import ./claims
 import ./database
 import ./lots
 import ./pantries
@@ -26,6 +27,7 @@ fn add_routes(edit router: http.Router<Text>) {
   lots.add_routes(edit router)
   recalls.add_routes(edit router)
   shares.add_routes(edit router)
+  claims.add_routes(edit router)
   router.health("/healthz", () => true)
 }
 

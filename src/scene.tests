@@ -85,3 +85,21 @@ pub fn set_share(client: TestClient, pantry_id: Int, grams: Int) -> Reply {
 }
 
 pub fn Pantry.share(self) -> Reply { @manager.get("/pantries/{@id}/share") }
+
+pub fn Pantry.remaining_grams(self) -> Int { @share().int_at("remaining_grams") }
+
+pub fn claim_cases(client: TestClient, lot_id: Int, cases: Int) -> Reply {
+  client.post("/claims", json.object().put("lot_id", lot_id).put("cases", cases).finish())
+}
+
+// Makes a claim that has to succeed, and returns its id.
+pub fn Pantry.reserve(self, lot_id: Int, cases: Int) -> Int {
+  claim_cases(@manager, lot_id, cases).int_at("id")
+}
+
+// Returns "ok", or the code of a 409.
+pub fn outcome(reply: Reply) -> Text {
+  if reply.status() is 200 | 201 { return "ok" }
+  expect reply.status() == 409
+  reply.text_at("code")
+}

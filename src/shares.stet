@@ -6,7 +6,9 @@ import server/db { Tx }
 import server/http
 import server/verbs { Verbs }
 import ./access { Coordinator, User }
+import ./allotment { Allowance }
 import ./fields { ShareGrams }
+import ./ledger
 import ./weeks
 
 pub fn add_routes(edit router: http.Router<Text>) {
@@ -14,14 +16,17 @@ pub fn add_routes(edit router: http.Router<Text>) {
   router.change("PUT /pantries/:id/share", save_share)
 }
 
-data ThisWeek is Json { week: Date, weekly_grams: Int }
+data ThisWeek is Json { week: Date, weekly_grams: Int, used_grams: Int, remaining_grams: Int }
 
 fn show_share(user: User, edit tx: Tx, id: Int) -> ThisWeek {
   _ = error.found(tx.one<Int>("select id from {access.visible_pantries(user)} where id = {id}"))
-  share =
-    tx.one<Int>("select weekly_grams from {access.visible_shares(user)} where pantry_id = {id}")
-
-  ThisWeek { week: weeks.current(edit tx), weekly_grams: share else 0 }
+  week = weeks.current(edit tx)
+  shares = access.visible_shares(user)
+  weekly_grams =
+    tx.one<ShareGrams>("select weekly_grams from {shares} where pantry_id = {id}") else 0
+  used_grams = ledger.used_grams(edit tx, user, id, week)
+  remaining_grams = Allowance { weekly_grams, used_grams }.remaining_grams()
+  ThisWeek { week, weekly_grams, used_grams, remaining_grams }
 }
 
 data Share is Json { weekly_grams: ShareGrams }

@@ -1,0 +1,57 @@
+// A pantry's managers claim cases from a lot.
+import error
+import json { Json }
+import sql { Row }
+import time { Date }
+import server/db { Tx }
+import server/http { Created }
+import server/row_ids { Id }
+import server/verbs { Verbs }
+import ./access { Claims, Manager, User }
+import ./allotment
+import ./fields { Cases }
+import ./ledger
+import ./weeks
+
+pub fn add_routes(edit router: http.Router<Text>) { router.change("POST /claims", make_claim) }
+
+// Each of a claim's cases has been collected, has been canceled, or is waiting at the warehouse.
+data Claim is Json, Row {
+  id: Id<Claims>,
+  pantry_id: Int,
+  lot_id: Int,
+  product: Text,
+  is_recalled: Bool,
+  week: Date,
+  cases: Int,
+  grams: Int,
+  collected_cases: Int,
+  canceled_cases: Int,
+  waiting_cases: Int,
+  claimed_at: Moment,
+}
+
+fn claims_with_lots(user: User) -> sql.Rows<Claim> {
+  """
+    select claim.id, pantry_id, lot_id, product, recalled_at is not null as is_recalled, week,
+      claim.cases, claim.cases * case_grams as grams,
+      collected_cases, canceled_cases, waiting_cases, claimed_at
+    from {access.visible_claims(user)} join {access.lots()} on lot.id = claim.lot_id
+    """
+}
+
+fn show_claim(user: User, edit tx: Tx, id: Int) -> Claim {
+  error.found(tx.find<Claim>(claims_with_lots(user), id))
+}
+
+data NewClaim is Json { lot_id: Int, cases: Cases }
+
+fn make_claim(manager: Manager, edit tx: Tx, new: NewClaim) -> Created<Claim> {
+  week = weeks.current(edit tx)
+  allowance = ledger.lock_share(edit tx, manager, week)
+  stock = ledger.lock_lot(edit tx, new.lot_id)
+  if allotment.claim_refusal(stock, allowance, new.cases) is some(refusal) { fail refusal.error() }
+
+  id = ledger.add_claim(edit tx, manager, new.lot_id, week, new.cases)
+  Created(show_claim(manager.user, edit tx, id))
+}

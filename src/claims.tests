@@ -1,0 +1,75 @@
+import keys
+import server/scenarios { day, move_clock }
+import ./scene { FoodBank, claim_cases, fake_keys, outcome, recall, set_share, with_server }
+
+with scenarios
+with Keys, keys.KeyChecks = fake_keys()
+
+test "a claim has to fit both the stock and the share" {
+  with_server(() => {
+    bank = FoodBank()
+    north = bank.add_pantry("North", share: 10_000)
+    (beans, rice) = (bank.add_lot(4, case_grams: 1500), bank.add_lot(9, case_grams: 2000))
+
+    expect outcome(claim_cases(north.manager, beans, 5)) == "not_enough_stock"
+    expect claim_cases(north.manager, beans, 4).int_at("grams") == 6000
+    expect bank.cases_left(beans) == 0 and north.remaining_grams() == 4000
+    expect north.manager.get("/lots?available=true").int_at("items.size") == 1
+
+    expect outcome(claim_cases(north.manager, rice, 3)) == "over_share"
+    expect outcome(claim_cases(north.manager, rice, 2)) == "ok"
+    expect bank.cases_left(rice) == 7 and north.remaining_grams() == 0
+  })
+}
+
+test "only a manager whose pantry has a share can claim" {
+  with_server(() => {
+    bank = FoodBank()
+    (north, lot) = (bank.add_pantry("North"), bank.add_lot(5))
+    expect outcome(claim_cases(north.manager, lot, 1)) == "over_share"
+    expect claim_cases(north.manager, lot, 0).status() == 400
+    expect claim_cases(north.manager, 99, 1).status() == 404
+    for staff in [bank.warehouse, bank.coordinator] {
+      expect claim_cases(staff, lot, 1).status() == 403
+    }
+  })
+}
+
+test "a share starts afresh on Monday, and what's unused isn't carried over" {
+  with_server(() => {
+    bank = FoodBank()
+    (north, lot) = (bank.add_pantry("North", share: 3000), bank.add_lot(20))
+    _ = north.reserve(lot, 2)
+
+    move_clock(day * 6 + 14h + 50m)  // Ten minutes before midnight on Sunday.
+    expect outcome(claim_cases(north.manager, lot, 2)) == "over_share"
+
+    move_clock(20m)
+    expect outcome(claim_cases(north.manager, lot, 4)) == "over_share"
+    expect claim_cases(north.manager, lot, 3).text_at("week") == "2027-03-08"
+  })
+}
+
+test "lowering a share leaves its claims, and allows no more" {
+  with_server(() => {
+    bank = FoodBank()
+    (north, lot) = (bank.add_pantry("North", share: 5000), bank.add_lot(20))
+    _ = north.reserve(lot, 3)
+    expect set_share(bank.coordinator, north.id, 1000).status() == 200
+    expect north.share().int_at("used_grams") == 3000 and north.remaining_grams() == 0
+    expect outcome(claim_cases(north.manager, lot, 1)) == "over_share"
+  })
+}
+
+test "a recalled lot can't be claimed, and its weight returns to the share" {
+  with_server(() => {
+    bank = FoodBank()
+    north = bank.add_pantry("North", share: 3000)
+    (unsafe_lot, safe_lot) = (bank.add_lot(5), bank.add_lot(5))
+    _ = north.reserve(unsafe_lot, 2)
+
+    expect recall(bank.warehouse, unsafe_lot).status() == 200
+    expect outcome(claim_cases(north.manager, unsafe_lot, 1)) == "recalled"
+    expect outcome(claim_cases(north.manager, safe_lot, 3)) == "ok"
+  })
+}
