@@ -16,10 +16,34 @@ import ./access
 import ./accounts
 import ./claims
 import ./database
+import ./ledger
 import ./lots
 import ./pantries
 import ./recalls
 import ./shares
+
+// No route saves a claim unless, in the same transaction, it has locked the pantry's share and then
+// the lot, and what it read under those locks has room for the claim.
+claim before ledger.add_claim(_, manager, lot_id, week, cases) inside db.change {
+  any ledger.lock_lot(_, locked_id) returned stock {
+    locked_id == lot_id
+      and not stock.is_recalled
+      and cases <= stock.cases_left
+      and any ledger.lock_share(_, holder, locked_week) returned allowance {
+        holder.pantry_id == manager.pantry_id
+          and locked_week == week
+          and allowance.used_grams + cases * stock.case_grams <= allowance.weekly_grams
+      }
+  }
+}
+
+// One reading of the stock and the share is never spent twice.
+claim before ledger.add_claim(_, _, _, _, _) inside claims.make_claim {
+  not ledger.add_claim called
+}
+
+// Locks are always taken in one order, so two claims can't wait for each other.
+claim before ledger.lock_share(_, _, _) inside claims.make_claim { not ledger.lock_lot called }
 
 fn add_routes(edit router: http.Router<Text>) {
   accounts.add_routes(edit router)

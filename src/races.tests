@@ -1,0 +1,68 @@
+// Several people act at the same instant. `simulate(only: [])` tries many orders, with no faults.
+import keys
+import tasks
+import server/scenarios
+import ./scene { FoodBank, add_manager, claim_cases, fake_keys, outcome, recall, with_server }
+
+with scenarios
+with Keys, keys.KeyChecks = fake_keys()
+
+test "when three pantries claim the last cases at once, one gets them" {
+  with_server(() => {
+    bank = FoodBank()
+    pantries = ["North", "South", "East"].map(name => bank.add_pantry(name, share: 9000))
+    lot = bank.add_lot(3)
+
+    outcomes = simulate(only: [], () => {
+      tasks.map_index(3, i => outcome(claim_cases(pantries[i].manager, lot, 2)))
+    })
+
+    expect outcomes.sorted() == ["not_enough_stock", "not_enough_stock", "ok"]
+    expect bank.cases_left(lot) == 1
+  })
+}
+
+test "two managers can't spend the same share on different lots" {
+  with_server(() => {
+    bank = FoodBank()
+    north = bank.add_pantry("North", share: 3000)
+    managers = [north.manager, add_manager("deputy", north.id)]
+    lots = [bank.add_lot(5), bank.add_lot(5)]
+
+    outcomes = simulate(only: [], () => {
+      tasks.map_index(2, i => outcome(claim_cases(managers[i], lots[i], 2)))
+    })
+
+    expect outcomes.sorted() == ["ok", "over_share"] and north.remaining_grams() == 1000
+  })
+}
+
+test "a claim that races a recall is saved before it, or refused" {
+  with_server(() => {
+    bank = FoodBank()
+    (north, lot) = (bank.add_pantry("North", share: 9000), bank.add_lot(5))
+
+    (claimed, recalled) = simulate(only: [], () => {
+      tasks.all(
+        () => outcome(claim_cases(north.manager, lot, 2)),
+        () => recall(bank.warehouse, lot),
+      )
+    })
+
+    left = recalled.int_at("cases_left")
+    expect (claimed == "ok" and left == 3) or (claimed == "recalled" and left == 5)
+    expect bank.cases_left(lot) == left
+  })
+}
+
+test "whatever fails, a claim that's sent again with its key is made once" {
+  with_server(() => {
+    bank = FoodBank()
+    (north, lot) = (bank.add_pantry("North", share: 9000), bank.add_lot(5))
+    manager = north.manager.with_header("idempotency-key", "k")
+
+    _ = simulate(() => claim_cases(manager, lot, 2))
+    expect claim_cases(manager, lot, 2).status() == 201
+    expect bank.cases_left(lot) == 3 and north.remaining_grams() == 7000
+  })
+}
