@@ -3,17 +3,21 @@ import error
 import json { Json }
 import sql { Row }
 import time { Date }
-import server/db { Tx }
+import server/db { Page, Tx }
 import server/http { Created }
 import server/row_ids { Id }
 import server/verbs { Verbs }
 import ./access { Claims, Manager, User }
 import ./allotment
-import ./fields { Cases }
+import ./fields { Cases, Paging }
 import ./ledger
 import ./weeks
 
-pub fn add_routes(edit router: http.Router<Text>) { router.change("POST /claims", make_claim) }
+pub fn add_routes(edit router: http.Router<Text>) {
+  router.query("GET /claims", list_claims)
+  router.query("GET /claims/:id", show_claim)
+  router.change("POST /claims", make_claim)
+}
 
 // Each of a claim's cases has been collected, has been canceled, or is waiting at the warehouse.
 data Claim is Json, Row {
@@ -38,6 +42,16 @@ fn claims_with_lots(user: User) -> sql.Rows<Claim> {
       collected_cases, canceled_cases, waiting_cases, claimed_at
     from {access.visible_claims(user)} join {access.lots()} on lot.id = claim.lot_id
     """
+}
+
+data Filter is http.Query { pantry_id: Int? = none, lot_id: Int? = none, waiting: Bool = false }
+
+fn list_claims(user: User, edit tx: Tx, filter: Filter, paging: Paging) -> Page<Claim> {
+  var rows = claims_with_lots(user)
+  if filter.pantry_id is some(pantry_id) { rows = rows.where("pantry_id = {pantry_id}") }
+  if filter.lot_id is some(lot_id) { rows = rows.where("lot_id = {lot_id}") }
+  if filter.waiting { rows = rows.where("waiting_cases > 0 and not is_recalled") }
+  tx.page<Claim>(rows, "id desc", paging.page())
 }
 
 fn show_claim(user: User, edit tx: Tx, id: Int) -> Claim {

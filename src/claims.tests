@@ -1,6 +1,8 @@
 import keys
 import server/scenarios { day, move_clock }
-import ./scene { FoodBank, claim_cases, fake_keys, outcome, recall, set_share, with_server }
+import ./scene {
+  FoodBank, add_manager, claim_cases, fake_keys, outcome, recall, set_share, with_server,
+}
 
 with scenarios
 with Keys, keys.KeyChecks = fake_keys()
@@ -71,5 +73,36 @@ test "a recalled lot can't be claimed, and its weight returns to the share" {
     expect recall(bank.warehouse, unsafe_lot).status() == 200
     expect outcome(claim_cases(north.manager, unsafe_lot, 1)) == "recalled"
     expect outcome(claim_cases(north.manager, safe_lot, 3)) == "ok"
+  })
+}
+
+test "staff see every claim, and a manager only their own pantry's" {
+  with_server(() => {
+    bank = FoodBank()
+    (north, south) = (bank.add_pantry("North", share: 5000), bank.add_pantry("South", share: 5000))
+    lot = bank.add_lot(5)
+    (ours, theirs) = (north.reserve(lot, 1), south.reserve(lot, 2))
+    expect bank.warehouse.get("/claims").int_at("items.size") == 2
+    expect bank.coordinator.get("/claims?pantry_id={north.id}").int_at("items.0.id") == ours
+
+    for manager in [north.manager, add_manager("deputy", north.id)] {
+      listed = manager.get("/claims?lot_id={lot}")
+      expect listed.int_at("items.size") == 1 and listed.int_at("items.0.id") == ours
+      expect manager.get("/claims?pantry_id={south.id}").int_at("items.size") == 0
+      expect manager.get("/claims/{theirs}").status() == 404
+    }
+  })
+}
+
+test "a recalled claim says so, and is no longer listed as waiting" {
+  with_server(() => {
+    bank = FoodBank()
+    (north, lot) = (bank.add_pantry("North", share: 5000), bank.add_lot(5))
+    id = north.reserve(lot, 1)
+    expect north.manager.get("/claims?waiting=true").int_at("items.size") == 1
+
+    _ = recall(bank.warehouse, lot)
+    expect north.manager.get("/claims/{id}").json_at("is_recalled") == "true"
+    expect north.manager.get("/claims?waiting=true").int_at("items.size") == 0
   })
 }
