@@ -28,3 +28,4 @@ The brief doesn't settle these. Each says what the service does until the owner 
   make no more.
 - A claim is granted whole or not at all. If it fits neither the stock nor the share, the refusal
   names the stock.
+- A claim counts against the week in which it was made, whenever it's collected. It never expires.

@@ -90,12 +90,12 @@ pub Staff is verbs.Caller<Text> {
   }
 }
 
-pub check Warehouse { pub id: Id<Accounts> }
+pub check Warehouse { pub user: User }
 
 pub Warehouse is verbs.Caller<Text> {
   checks = ["warehouse"]
   fn admit(take by: SignedIn<Text>, _given: (), edit tx: Tx) -> Warehouse {
-    Warehouse { id: account_with_role(edit tx, by, [:warehouse]).id }
+    Warehouse { user: User { account: account_with_role(edit tx, by, [:warehouse]) } }
   }
 }
 
@@ -221,3 +221,19 @@ pub fn claims_for_ledger(user: User) -> sql.Writable<Claims, sql.Everyone> {
 }
 
 pub fn visible_claims(user: User) -> sql.Rows<Claims> { claims_for_ledger(user).read_only() }
+
+pub type Pickups {}
+
+Pickups is tables.Shared {
+  name = "pickup"
+  fixed = ["claim_id", "cases"]
+}
+
+pub fn visible_pickups(user: User) -> sql.Rows<Pickups> {
+  Pickups.rows()
+    .read_only()
+    .where("exists (select 1 from {visible_claims(user)} where claim.id = pickup.claim_id)")
+}
+
+// package.stet lets only ledger.stet call this.
+pub fn pickups_for_ledger(_: Warehouse) -> sql.Writable<Pickups, sql.Everyone> { Pickups.rows() }

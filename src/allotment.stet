@@ -18,7 +18,14 @@ pub fn Allowance.remaining_grams(self) -> Int {
   max(@weekly_grams - @used_grams, 0)
 }
 
-pub type Refusal = recalled | not_enough_stock(cases_left: Int) | over_share(remaining_grams: Int)
+// What the warehouse is holding for one claim.
+pub data Held { lot_id: Int, waiting_cases: Size, is_recalled: Bool }
+
+pub type Refusal =
+  | recalled
+  | not_enough_stock(cases_left: Int)
+  | over_share(remaining_grams: Int)
+  | over_claim(waiting_cases: Int)
 
 pub fn Refusal.error(self) -> error.Error {
   match self {
@@ -27,6 +34,8 @@ pub fn Refusal.error(self) -> error.Error {
       error.conflict("Cases left in the lot: {cases}.", code: "not_enough_stock")
     :over_share(grams) =>
       error.conflict("Grams left of this week's share: {grams}.", code: "over_share")
+    :over_claim(cases) =>
+      error.conflict("Cases waiting for this claim: {cases}.", code: "over_claim")
   }
 }
 
@@ -44,5 +53,14 @@ pub fn claim_refusal(stock: Stock, allowance: Allowance, cases: Cases) -> Refusa
   if cases > stock.cases_left { return :not_enough_stock(stock.cases_left) }
   remaining = allowance.remaining_grams()
   if cases * stock.case_grams > remaining { return :over_share(remaining) }
+  none
+}
+
+pub fn pickup_refusal(held: Held, cases: Cases) -> Refusal? {
+  claim (result is none) == (not held.is_recalled and cases <= held.waiting_cases)
+  claim (result is some(:recalled)) == held.is_recalled
+
+  if held.is_recalled { return :recalled }
+  if cases > held.waiting_cases { return :over_claim(held.waiting_cases) }
   none
 }

@@ -116,5 +116,31 @@ pub Migrations is db.Schema {
             and lot.recalled_at is null)
         """,
     ),
+    db.step(
+      "create_pickup",
+      """
+        create table pickup (
+          id bigserial primary key,
+          claim_id bigint not null references claim,
+          cases bigint not null check (cases > 0),
+          recorded_by bigint not null references account,
+          collected_at timestamptz not null default now());
+        create index pickup_by_claim on pickup (claim_id, id)
+        """,
+    ),
+    db_rules.always(
+      "pickups_add_up",
+      "claim",
+      """
+        collected_cases = (
+          select coalesce(sum(pickup.cases), 0) from pickup where pickup.claim_id = claim.id)
+        """,
+    ),
+    // A pickup has to be counted in its claim's row, so this refuses one from a recalled lot.
+    db_rules.on_update(
+      "recalled_claim_is_frozen",
+      "claim",
+      "(select recalled_at is null from lot where lot.id = new.lot_id)",
+    ),
   ]
 }

@@ -6,8 +6,8 @@ import error
 import time { Date }
 import server/db { Tx }
 import server/row
-import ./access { Manager, Staff, User }
-import ./allotment { Allowance, Stock }
+import ./access { Manager, Staff, User, Warehouse }
+import ./allotment { Allowance, Held, Stock }
 import ./fields { Cases, ShareGrams }
 
 pub fn lock_lot(edit tx: Tx, lot_id: Int) -> Stock {
@@ -15,6 +15,25 @@ pub fn lock_lot(edit tx: Tx, lot_id: Int) -> Stock {
     select case_grams, cases_left, recalled_at is not null as is_recalled
     from {access.lots_for_ledger()} where id = {lot_id} for no key update
     """))
+}
+
+// Locks the claim's lot. Another pantry's claim gets 404, and nothing is locked.
+pub fn lock_claim(edit tx: Tx, user: User, claim_id: Int) -> Held {
+  // Whether the lot is recalled is read under its lock.
+  claim if succeeds {
+    any lock_lot(_, locked_id) returned stock {
+      locked_id == result.lot_id and stock.is_recalled == result.is_recalled
+    }
+  }
+
+  claims = access.visible_claims(user)
+  lot_id = error.found(tx.one<Int>("select lot_id from {claims} where id = {claim_id}"))
+  stock = lock_lot(edit tx, lot_id)
+
+  // This can't be read with the lot's id, since it may change during the wait for the lock.
+  waiting_cases =
+    row.required(tx.one<Size>("select waiting_cases from {claims} where id = {claim_id}"))
+  Held { lot_id, waiting_cases, is_recalled: stock.is_recalled }
 }
 
 // Locks the share, so that a pantry's claims on different lots take turns.
@@ -45,6 +64,19 @@ pub fn add_claim(edit tx: Tx, manager: Manager, lot_id: Int, week: Date, cases: 
   row.required(tx.execute_one<Int>("""
     insert into {access.claims_for_ledger(manager.user)} (lot_id, pantry_id, week, cases, claimed_by)
     values ({lot_id}, {manager.pantry_id}, {week}, {cases}, {manager.user.account.id}) returning id
+    """))
+}
+
+// Returns the new pickup's id.
+pub fn add_pickup(edit tx: Tx, staff: Warehouse, claim_id: Int, cases: Cases) -> Int {
+  tx.must_change("""
+    update {access.claims_for_ledger(staff.user)} set collected_cases = collected_cases + {cases}
+    where id = {claim_id}
+    """)
+
+  row.required(tx.execute_one<Int>("""
+    insert into {access.pickups_for_ledger(staff)} (claim_id, cases, recorded_by)
+    values ({claim_id}, {cases}, {staff.user.account.id}) returning id
     """))
 }
 

@@ -49,7 +49,8 @@ fn record_lot(staff: Warehouse, edit tx: Tx, new: NewLot) -> Created<Lot> {
   Created(row.required(tx.execute_one<Lot>("""
     insert into {access.lots_to_record(staff)}
       (product, source, case_grams, cases, cases_left, recorded_by)
-    values ({new.product}, {new.source}, {new.case_grams}, {new.cases}, {new.cases}, {staff.id})
+    values ({new.product}, {new.source}, {new.case_grams}, {new.cases}, {new.cases},
+      {staff.user.account.id})
     returning *
     """)))
 }

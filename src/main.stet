@@ -19,6 +19,7 @@ import ./database
 import ./ledger
 import ./lots
 import ./pantries
+import ./pickups
 import ./recalls
 import ./shares
 
@@ -45,6 +46,14 @@ claim before ledger.add_claim(_, _, _, _, _) inside claims.make_claim {
 // Locks are always taken in one order, so two claims can't wait for each other.
 claim before ledger.lock_share(_, _, _) inside claims.make_claim { not ledger.lock_lot called }
 
+// No route saves a pickup unless it has locked the claim's lot in the same transaction, and found
+// that it isn't recalled and that the claim has that many cases waiting.
+claim before ledger.add_pickup(_, _, claim_id, cases) inside db.change {
+  any ledger.lock_claim(_, _, locked_id) returned held {
+    locked_id == claim_id and not held.is_recalled and cases <= held.waiting_cases
+  }
+}
+
 fn add_routes(edit router: http.Router<Text>) {
   accounts.add_routes(edit router)
   pantries.add_routes(edit router)
@@ -52,6 +61,7 @@ fn add_routes(edit router: http.Router<Text>) {
   recalls.add_routes(edit router)
   shares.add_routes(edit router)
   claims.add_routes(edit router)
+  pickups.add_routes(edit router)
   router.health("/healthz", () => true)
 }
 

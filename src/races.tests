@@ -2,7 +2,9 @@
 import keys
 import tasks
 import server/scenarios
-import ./scene { FoodBank, add_manager, claim_cases, fake_keys, outcome, recall, with_server }
+import ./scene {
+  FoodBank, add_manager, claim_cases, fake_keys, outcome, pick_up, recall, with_server,
+}
 
 with scenarios
 with Keys, keys.KeyChecks = fake_keys()
@@ -64,5 +66,19 @@ test "whatever fails, a claim that's sent again with its key is made once" {
     _ = simulate(() => claim_cases(manager, lot, 2))
     expect claim_cases(manager, lot, 2).status() == 201
     expect bank.cases_left(lot) == 3 and north.remaining_grams() == 7000
+  })
+}
+
+test "two people at the dock can't hand over the same cases" {
+  with_server(() => {
+    bank = FoodBank()
+    id = bank.add_pantry("North", share: 9000).reserve(bank.add_lot(5), 3)
+
+    outcomes = simulate(only: [], () => {
+      tasks.map_index(2, _ => outcome(pick_up(bank.warehouse, id, 2)))
+    })
+
+    expect outcomes.sorted() == ["ok", "over_claim"]
+    expect bank.warehouse.get("/claims/{id}").int_at("collected_cases") == 2
   })
 }

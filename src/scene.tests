@@ -97,6 +97,10 @@ pub fn Pantry.reserve(self, lot_id: Int, cases: Int) -> Int {
   claim_cases(@manager, lot_id, cases).int_at("id")
 }
 
+pub fn pick_up(client: TestClient, claim_id: Int, cases: Int) -> Reply {
+  client.post("/claims/{claim_id}/pickups", json.object().put("cases", cases).finish())
+}
+
 // Returns "ok", or the code of a 409.
 pub fn outcome(reply: Reply) -> Text {
   if reply.status() is 200 | 201 { return "ok" }
