@@ -26,6 +26,7 @@ pub type Refusal =
   | not_enough_stock(cases_left: Int)
   | over_share(remaining_grams: Int)
   | over_claim(waiting_cases: Int)
+  | nothing_waiting
 
 pub fn Refusal.error(self) -> error.Error {
   match self {
@@ -36,6 +37,8 @@ pub fn Refusal.error(self) -> error.Error {
       error.conflict("Grams left of this week's share: {grams}.", code: "over_share")
     :over_claim(cases) =>
       error.conflict("Cases waiting for this claim: {cases}.", code: "over_claim")
+    :nothing_waiting =>
+      error.conflict("The claim has no cases left to cancel.", code: "nothing_waiting")
   }
 }
 
@@ -62,5 +65,14 @@ pub fn pickup_refusal(held: Held, cases: Cases) -> Refusal? {
 
   if held.is_recalled { return :recalled }
   if cases > held.waiting_cases { return :over_claim(held.waiting_cases) }
+  none
+}
+
+// A recalled lot's claims can't be canceled, so the amounts on its recall list never change.
+pub fn cancel_refusal(held: Held) -> Refusal? {
+  claim (result is none) == (not held.is_recalled and held.waiting_cases > 0)
+
+  if held.is_recalled { return :recalled }
+  if held.waiting_cases == 0 { return :nothing_waiting }
   none
 }

@@ -1,4 +1,4 @@
-// A pantry's managers claim cases from a lot.
+// A pantry's managers claim cases from a lot, and may cancel those that they haven't collected.
 import error
 import json { Json }
 import sql { Row }
@@ -17,6 +17,7 @@ pub fn add_routes(edit router: http.Router<Text>) {
   router.query("GET /claims", list_claims)
   router.query("GET /claims/:id", show_claim)
   router.change("POST /claims", make_claim)
+  router.change("POST /claims/:id/cancel", cancel_claim)
 }
 
 // Each of a claim's cases has been collected, has been canceled, or is waiting at the warehouse.
@@ -68,4 +69,13 @@ fn make_claim(manager: Manager, edit tx: Tx, new: NewClaim) -> Created<Claim> {
 
   id = ledger.add_claim(edit tx, manager, new.lot_id, week, new.cases)
   Created(show_claim(manager.user, edit tx, id))
+}
+
+// Staff may cancel too, or a pantry that never came would hold its cases forever.
+fn cancel_claim(user: User, edit tx: Tx, id: Int) -> Claim {
+  held = ledger.lock_claim(edit tx, user, id)
+  if allotment.cancel_refusal(held) is some(refusal) { fail refusal.error() }
+
+  ledger.cancel(edit tx, user, id, held)
+  show_claim(user, edit tx, id)
 }

@@ -1,7 +1,8 @@
 import keys
 import server/scenarios { day, move_clock }
 import ./scene {
-  FoodBank, add_manager, claim_cases, fake_keys, outcome, recall, set_share, with_server,
+  FoodBank, add_manager, cancel, claim_cases, fake_keys, outcome, pick_up, recall, set_share,
+  with_server,
 }
 
 with scenarios
@@ -104,5 +105,47 @@ test "a recalled claim says so, and is no longer listed as waiting" {
     _ = recall(bank.warehouse, lot)
     expect north.manager.get("/claims/{id}").json_at("is_recalled") == "true"
     expect north.manager.get("/claims?waiting=true").int_at("items.size") == 0
+  })
+}
+
+test "canceling returns only the uncollected cases to the stock and the share" {
+  with_server(() => {
+    bank = FoodBank()
+    (north, lot) = (bank.add_pantry("North", share: 5000), bank.add_lot(9))
+    id = north.reserve(lot, 5)
+    _ = pick_up(bank.warehouse, id, 2)
+
+    canceled = cancel(north.manager, id)
+    expect canceled.int_at("canceled_cases") == 3 and canceled.int_at("collected_cases") == 2
+    expect bank.cases_left(lot) == 7 and north.remaining_grams() == 3000
+    expect outcome(cancel(north.manager, id)) == "nothing_waiting"
+    expect outcome(pick_up(bank.warehouse, id, 1)) == "over_claim"
+  })
+}
+
+test "canceling last week's claim adds nothing to this week's share" {
+  with_server(() => {
+    bank = FoodBank()
+    (north, lot) = (bank.add_pantry("North", share: 5000), bank.add_lot(20))
+    id = north.reserve(lot, 5)
+    move_clock(day * 7)
+    _ = north.reserve(lot, 4)
+
+    expect outcome(cancel(north.manager, id)) == "ok"
+    expect bank.cases_left(lot) == 16 and north.remaining_grams() == 1000
+  })
+}
+
+test "staff may cancel a claim, but not another pantry, and nobody after a recall" {
+  with_server(() => {
+    bank = FoodBank()
+    (north, south) = (bank.add_pantry("North", share: 5000), bank.add_pantry("South"))
+    lot = bank.add_lot(9)
+    (first, second) = (north.reserve(lot, 1), north.reserve(lot, 1))
+    expect cancel(south.manager, first).status() == 404
+    expect outcome(cancel(bank.warehouse, first)) == "ok"
+
+    _ = recall(bank.warehouse, lot)
+    expect outcome(cancel(north.manager, second)) == "recalled"
   })
 }

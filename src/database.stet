@@ -142,5 +142,13 @@ pub Migrations is db.Schema {
       "claim",
       "(select recalled_at is null from lot where lot.id = new.lot_id)",
     ),
+    db.step(
+      "add_cancellation",
+      """
+        alter table claim
+          add canceled_at timestamptz,
+          add canceled_by bigint references account
+        """,
+    ),
   ]
 }

@@ -80,6 +80,19 @@ pub fn add_pickup(edit tx: Tx, staff: Warehouse, claim_id: Int, cases: Cases) ->
     """))
 }
 
+pub fn cancel(edit tx: Tx, user: User, claim_id: Int, held: Held) {
+  tx.must_change("""
+    update {access.lots_for_ledger()} set cases_left = cases_left + {held.waiting_cases}
+    where id = {held.lot_id}
+    """)
+
+  tx.must_change("""
+    update {access.claims_for_ledger(user)}
+    set canceled_cases = {held.waiting_cases}, canceled_at = now(), canceled_by = {user.account.id}
+    where id = {claim_id}
+    """)
+}
+
 // The time isn't now(), which is when the transaction began. That may be before a claim that it
 // waited for, which would then seem to have followed the recall.
 pub fn recall(edit tx: Tx, staff: Staff, lot_id: Int, reason: Str) {

@@ -54,6 +54,13 @@ claim before ledger.add_pickup(_, _, claim_id, cases) inside db.change {
   }
 }
 
+// Only the cases that are still waiting go back on offer, to the lot that they came from.
+claim before ledger.cancel(_, _, claim_id, canceled) inside db.change {
+  any ledger.lock_claim(_, _, locked_id) returned held {
+    locked_id == claim_id and not held.is_recalled and canceled == held
+  }
+}
+
 fn add_routes(edit router: http.Router<Text>) {
   accounts.add_routes(edit router)
   pantries.add_routes(edit router)

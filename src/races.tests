@@ -3,7 +3,7 @@ import keys
 import tasks
 import server/scenarios
 import ./scene {
-  FoodBank, add_manager, claim_cases, fake_keys, outcome, pick_up, recall, with_server,
+  FoodBank, add_manager, cancel, claim_cases, fake_keys, outcome, pick_up, recall, with_server,
 }
 
 with scenarios
@@ -80,5 +80,25 @@ test "two people at the dock can't hand over the same cases" {
 
     expect outcomes.sorted() == ["ok", "over_claim"]
     expect bank.warehouse.get("/claims/{id}").int_at("collected_cases") == 2
+  })
+}
+
+test "cases that are being collected aren't also put back on offer" {
+  with_server(() => {
+    bank = FoodBank()
+    (north, lot) = (bank.add_pantry("North", share: 9000), bank.add_lot(5))
+    id = north.reserve(lot, 3)
+
+    outcomes = simulate(only: [], () => {
+      tasks.all(
+        () => outcome(pick_up(bank.warehouse, id, 3)),
+        () => outcome(cancel(north.manager, id)),
+      )
+    })
+
+    match bank.cases_left(lot) {
+      2 => expect outcomes.0 == "ok" and outcomes.1 == "nothing_waiting"
+      else => expect bank.cases_left(lot) == 5 and outcomes.0 == "over_claim" and outcomes.1 == "ok"
+    }
   })
 }

@@ -101,6 +101,10 @@ pub fn pick_up(client: TestClient, claim_id: Int, cases: Int) -> Reply {
   client.post("/claims/{claim_id}/pickups", json.object().put("cases", cases).finish())
 }
 
+pub fn cancel(client: TestClient, claim_id: Int) -> Reply {
+  client.post("/claims/{claim_id}/cancel", "")
+}
+
 // Returns "ok", or the code of a 409.
 pub fn outcome(reply: Reply) -> Text {
   if reply.status() is 200 | 201 { return "ok" }
