@@ -81,12 +81,13 @@ pub Manager is verbs.Caller<Text> {
 }
 
 // Anyone who works for the food bank, and not for a pantry.
-pub check Staff { pub id: Id<Accounts> }
+pub check Staff { pub user: User }
 
 pub Staff is verbs.Caller<Text> {
   checks = ["staff"]
   fn admit(take by: SignedIn<Text>, _given: (), edit tx: Tx) -> Staff {
-    Staff { id: account_with_role(edit tx, by, [:warehouse, :coordinator, :admin]).id }
+    account = account_with_role(edit tx, by, [:warehouse, :coordinator, :admin])
+    Staff { user: User { account } }
   }
 }
 

@@ -150,5 +150,18 @@ pub Migrations is db.Schema {
           add canceled_by bigint references account
         """,
     ),
+    // A recall may come years later, so what it needs can't be deleted or rewritten.
+    db_rules.on_delete("lot_is_kept", "lot", "false"),
+    db_rules.on_delete("claim_is_kept", "claim", "false"),
+    db_rules.on_delete("pickup_is_kept", "pickup", "false"),
+    db_rules.on_update("pickup_is_final", "pickup", "false"),
+    db_rules.on_update(
+      "claim_is_final",
+      "claim",
+      """
+        new.lot_id = old.lot_id and new.pantry_id = old.pantry_id and new.week = old.week
+          and new.cases = old.cases and new.canceled_cases >= old.canceled_cases
+        """,
+    ),
   ]
 }

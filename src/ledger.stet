@@ -98,7 +98,8 @@ pub fn cancel(edit tx: Tx, user: User, claim_id: Int, held: Held) {
 pub fn recall(edit tx: Tx, staff: Staff, lot_id: Int, reason: Str) {
   tx.must_change("""
     update {access.lots_for_ledger()}
-    set recalled_at = clock_timestamp(), recalled_by = {staff.id}, recall_reason = {reason}
+    set recalled_at = clock_timestamp(), recalled_by = {staff.user.account.id},
+      recall_reason = {reason}
     where id = {lot_id}
     """)
 }

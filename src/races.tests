@@ -102,3 +102,28 @@ test "cases that are being collected aren't also put back on offer" {
     }
   })
 }
+
+test "the list that follows a recall is final, whatever was in flight" {
+  with_server(() => {
+    bank = FoodBank()
+    (north, south) = (bank.add_pantry("North", share: 9000), bank.add_pantry("South", share: 9000))
+    lot = bank.add_lot(5)
+    id = north.reserve(lot, 3)
+
+    (collected, claimed, list) = simulate(only: [], () => {
+      tasks.all(
+        () => outcome(pick_up(bank.warehouse, id, 2)),
+        () => outcome(claim_cases(south.manager, lot, 1)),
+        () => {
+          expect recall(bank.coordinator, lot).status() == 200
+          bank.coordinator.get("/lots/{lot}/recipients")
+        },
+      )
+    })
+
+    expect [collected, claimed].all(code => code == "ok" or code == "recalled")
+    expect list.int_at("recipients.0.collected_cases") == if collected == "ok" { 2 } else { 0 }
+    expect list.int_at("recipients.size") == if claimed == "ok" { 2 } else { 1 }
+    expect bank.coordinator.get("/lots/{lot}/recipients").body == list.body
+  })
+}

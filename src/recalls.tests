@@ -1,6 +1,8 @@
 import keys
-import server/scenarios { move_clock }
-import ./scene { FoodBank, admin, fake_keys, recall, with_server }
+import server/scenarios { day, kill, move_clock, start }
+import ./scene {
+  FoodBank, admin, cancel, fake_keys, pantry_body, pick_up, recall, set_share, with_server,
+}
 
 with scenarios
 with Keys, keys.KeyChecks = fake_keys()
@@ -33,5 +35,66 @@ test "a second recall leaves the first on record" {
     move_clock(1h)
     second = recall(bank.coordinator, lot, reason: "Glass")
     expect second.status() == 200 and second.body == first.body
+  })
+}
+
+test "the list has each pantry that claimed the lot, with those that hold the most first" {
+  with_server(() => {
+    bank = FoodBank()
+    [north, south, east, west] = ["North", "South", "East", "West"].map(
+      name => bank.add_pantry(name, share: 9000)
+    ) else panic("there are four")
+    (lot, other_lot) = (bank.add_lot(20, case_grams: 500), bank.add_lot(20))
+
+    _ = cancel(north.manager, north.reserve(lot, 1))
+    _ = south.reserve(lot, 6)
+    _ = pick_up(bank.warehouse, east.reserve(lot, 2), 2)
+    second = east.reserve(lot, 4)
+    for _ in 0..2 { _ = pick_up(bank.warehouse, second, 1) }
+    for pantry in [east, west] { _ = pick_up(bank.warehouse, pantry.reserve(other_lot, 3), 3) }
+    _ = recall(bank.warehouse, lot)
+
+    list = bank.coordinator.get("/lots/{lot}/recipients")
+    expect list.int_at("recipients.size") == 3
+    expect json.decode<Recipient>(list.json_at("recipients.0")) == Recipient {
+      pantry_id: east.id,
+      name: "East",
+      contact_name: "East's cook",
+      phone: "555-0100",
+      claimed_cases: 6,
+      collected_cases: 4,
+      collected_grams: 2000,
+      waiting_cases: 2,
+      canceled_cases: 0,
+    }
+
+    expect list.text_at("recipients.1.name") == "South"
+    expect list.int_at("recipients.1.waiting_cases") == 6
+    expect list.text_at("recipients.2.name") == "North"
+    expect list.int_at("recipients.2.canceled_cases") == 1
+
+    expect east.manager.get("/lots/{lot}/recipients").status() == 403
+    expect bank.warehouse.get("/lots/99/recipients").status() == 404
+  })
+}
+
+test "ten years on, the list still has a pantry that has left, with its latest number" {
+  with_server(() => {
+    bank = FoodBank()
+    (north, lot) = (bank.add_pantry("North", share: 9000), bank.add_lot(5))
+    _ = pick_up(bank.warehouse, north.reserve(lot, 5), 5)
+
+    kill()
+    move_clock(day * 3653)
+    start([])
+    manager_id = north.manager.get("/me").int_at("id")
+    expect admin().delete("/accounts/{manager_id}/token").status() == 204
+    expect set_share(bank.coordinator, north.id, 0).status() == 200
+    _ = bank.coordinator.put("/pantries/{north.id}", pantry_body("Northside", phone: "555-0199"))
+
+    expect recall(bank.warehouse, lot).text_at("recalled_at").starts_with("2037")
+    list = bank.warehouse.get("/lots/{lot}/recipients")
+    expect list.text_at("recipients.0.phone") == "555-0199"
+    expect list.int_at("recipients.0.collected_cases") == 5
   })
 }
