@@ -1,0 +1,112 @@
+// These go around the routes, as a later mistake might, to show that the database refuses too.
+import keys
+import sql
+import server/scenarios
+import server/test_db
+import ./scene { FoodBank, fake_keys, pick_up, recall, with_server }
+
+with scenarios
+with Keys, keys.KeyChecks = fake_keys()
+
+// Lots 1 and 2 each had five cases of 1 kg, and lot 2 is recalled. Claims 1 and 2 are pantry 1's,
+// for two cases of each, and it has collected one of each. It has 2 kg of its share left.
+fn with_history(scene: fn()) {
+  with_server(() => {
+    bank = FoodBank()
+    north = bank.add_pantry("North", share: 4000)
+    _ = bank.add_pantry("South", share: 9000)
+    for _ in 0..2 {
+      _ = pick_up(bank.warehouse, north.reserve(bank.add_lot(5), 2), 1)
+    }
+
+    _ = recall(bank.warehouse, 2)
+    scene()
+  })
+}
+
+// Runs the statements in one transaction. Returns "saved", or the rule that refused them.
+fn verdict(statements: [Sql]) -> Text {
+  with db.Pool = db.new_pool(), db.Db = test_db.of_scene() {
+    db.transaction(
+      tx => for statement in statements { tx.execute(db.unchecked(statement)) }
+    ) catch e {
+      if e.cause is :constraint(name) { return copy name }
+      detail = "{e.detail()}"
+      return copy detail.trim_prefix("it broke the rule ")
+    }
+  }
+
+  "saved"
+}
+
+fn insert_claim(lot_id: Int, pantry_id: Int, cases: Int) -> Sql {
+  """
+    insert into claim (lot_id, pantry_id, week, cases, claimed_by)
+    values ({lot_id}, {pantry_id}, '2027-03-01', {cases}, 1)
+    """
+}
+
+fn whole_claim(lot_id: Int, pantry_id: Int, cases: Int) -> Text {
+  verdict([
+    "update lot set cases_left = cases_left - {cases} where id = {lot_id}",
+    insert_claim(lot_id, pantry_id, cases),
+  ])
+}
+
+fn insert_pickup(claim_id: Int, cases: Int) -> Sql {
+  "insert into pickup (claim_id, cases, recorded_by) values ({claim_id}, {cases}, 1)"
+}
+
+fn whole_pickup(claim_id: Int, cases: Int) -> Text {
+  verdict([
+    "update claim set collected_cases = collected_cases + {cases} where id = {claim_id}",
+    insert_pickup(claim_id, cases),
+  ])
+}
+
+test "the database refuses a claim past the stock or the share" {
+  with_history(() => {
+    expect whole_claim(lot_id: 1, pantry_id: 2, cases: 4) == "stock_in_range"
+    expect verdict([insert_claim(lot_id: 1, pantry_id: 2, cases: 1)]) == "stock_adds_up"
+    expect whole_claim(lot_id: 1, pantry_id: 1, cases: 3) == "claim_fits_share"
+    expect whole_claim(lot_id: 1, pantry_id: 1, cases: 2) == "saved"
+  })
+}
+
+test "the database refuses a pickup past the claim" {
+  with_history(() => {
+    expect whole_pickup(claim_id: 1, cases: 2) == "no_more_than_claimed"
+    expect verdict([insert_pickup(claim_id: 1, cases: 1)]) == "pickups_add_up"
+    expect verdict(["update claim set canceled_cases = 2 where id = 1"]) == "no_more_than_claimed"
+    expect whole_pickup(claim_id: 1, cases: 1) == "saved"
+  })
+}
+
+test "the database keeps a recalled lot frozen" {
+  with_history(() => {
+    expect whole_claim(lot_id: 2, pantry_id: 2, cases: 1) == "recalled_lot_is_frozen"
+    expect whole_pickup(claim_id: 2, cases: 1) == "recalled_claim_is_frozen"
+    expect verdict([
+      "update lot set recalled_at = null, recalled_by = null, recall_reason = null where id = 2",
+    ]) == "recalled_lot_is_frozen"
+  })
+}
+
+test "the database keeps what a recall needs" {
+  with_history(() => {
+    expect whole_claim(lot_id: 1, pantry_id: 2, cases: 1) == "saved"
+    expect verdict([
+      "update lot set cases_left = cases_left + 1 where id = 1",
+      "delete from claim where id = 3",
+    ]) == "claim_is_kept"
+    expect verdict([
+      "update claim set collected_cases = 0 where id = 1",
+      "delete from pickup where claim_id = 1",
+    ]) == "pickup_is_kept"
+    expect verdict([
+      "update claim set collected_cases = 2 where id = 1",
+      "update pickup set cases = 2 where claim_id = 1",
+    ]) == "pickup_is_final"
+    expect verdict(["update claim set pantry_id = 2 where id = 1"]) == "claim_is_final"
+  })
+}
