@@ -1,6 +1,7 @@
 import keys
-import server/scenarios { anonymous }
-import ./scene { FoodBank, add_staff, admin, fake_keys, with_server, with_token }
+import tasks
+import server/scenarios { anonymous, wait }
+import ./scene { FoodBank, add_staff, admin, fake_keys, lot_body, with_server, with_token }
 
 with scenarios
 with Keys, keys.KeyChecks = fake_keys()
@@ -15,14 +16,16 @@ test "only a known token signs in" {
 
 test "only the admin manages accounts" {
   with_server(() => {
-    cora = add_staff("cora", "coordinator")
-    expect cora.get("/me").text_at("role") == "coordinator"
+    bank = FoodBank()
+    expect bank.coordinator.get("/me").text_at("role") == "coordinator"
     expect admin().get("/accounts").text_at("items.0.name") == "cora"
 
-    expect cora.get("/accounts").status() == 403
-    expect cora.post("/accounts", `{"name":"wes","role":"warehouse"}`).status() == 403
-    expect cora.post("/accounts/2/token", "").status() == 403
-    expect cora.delete("/accounts/2/token").status() == 403
+    for client in [bank.coordinator, bank.warehouse, bank.add_pantry("North").manager] {
+      expect client.get("/accounts").status() == 403
+      expect client.post("/accounts", `{"name":"wes","role":"warehouse"}`).status() == 403
+      expect client.post("/accounts/2/token", "").status() == 403
+      expect client.delete("/accounts/2/token").status() == 403
+    }
   })
 }
 
@@ -59,5 +62,22 @@ test "a manager belongs to a pantry that exists, and staff belong to none" {
     expect admin().post("/accounts", `{"name":"a","role":"warehouse","pantry_id":1}`).status()
       == 400
     expect admin().post("/accounts", `{"name":"a","role":"manager","pantry_id":9}`).status() == 409
+  })
+}
+
+// After a longer wait the library notices first. It answers 503, and the retry then gets 401.
+test "a request whose token is revoked while its body arrives isn't saved" {
+  (delay, status) = each((1s, 401), (10s, 503))
+  with_server(() => {
+    bank = FoodBank()
+    (slow, _) = tasks.all(
+      () => bank.warehouse.with_slow_body(delay).post("/lots", lot_body("Rice", 5, 1000)),
+      () => {
+        wait(500ms)
+        admin().delete("/accounts/3/token")
+      },
+    )
+
+    expect slow.status() == status and admin().get("/lots").int_at("items.size") == 0
   })
 }

@@ -1,0 +1,66 @@
+// These find each route by themselves, including any that are added later.
+import keys
+import server/access_test { Customer }
+import server/request_search
+import server/scenarios
+import server/test_db
+import ./scene {
+  FoodBank, add_manager, add_staff, admin, cancel, fake_keys, pantry_body, pick_up, recall,
+  with_server,
+}
+
+with scenarios
+with Keys, keys.KeyChecks = fake_keys()
+
+// Gives a pantry claims that are partly collected, waiting, canceled and recalled.
+fn set_up_pantry(name: Str) -> Customer {
+  bank = FoodBank()
+  pantry = bank.add_pantry(name, share: 20_000)
+  _ = bank.coordinator.put("/pantries/{pantry.id}", pantry_body(name, phone: "555-0199"))
+  (lot, unsafe_lot) = (bank.add_lot(20), bank.add_lot(2))
+  collected = pantry.reserve(lot, 4)
+  for _ in 0..2 { _ = pick_up(bank.warehouse, collected, 1) }
+  _ = pantry.reserve(lot, 2)
+  _ = cancel(pantry.manager, pantry.reserve(lot, 1))
+  _ = pantry.reserve(unsafe_lot, 1)
+  _ = recall(bank.warehouse, unsafe_lot)
+
+  leaver = add_manager("{name}'s deputy", pantry.id)
+  leaver_id = leaver.get("/me").int_at("id")
+  Customer {
+    people: [pantry.manager],
+    staff: [admin(), bank.coordinator, bank.warehouse],
+    staff_only: [
+      "/accounts/*",
+      "POST PUT /pantries/*",
+      "POST /lots/*",
+      "GET /lots/:id/recipients",
+      "POST /claims/:id/pickups",
+    ],
+    never_changes: [
+      ([pantry.manager, bank.warehouse], "select * from share"),
+      ([pantry.manager, bank.coordinator], "select * from pickup"),
+    ],
+    leavers: [(leaver, admin().new_request("DELETE", "/accounts/{leaver_id}/token", ""))],
+  }
+}
+
+test "each route keeps pantries apart" {
+  set_time_limit(5m)
+  access_test.run(with_server, set_up_pantry, read_rows: test_db.rows, [
+    // Every pantry draws on the same lots.
+    :shared("GET /lots"),
+    :shared("GET /lots/:id"),
+    :shared_input("POST /claims", "lot_id"),
+    :shared_input("GET /claims", "lot_id"),
+    :shared_table("lot"),
+
+    // Trying these as the admin would sign the other people out. accounts.tests covers them.
+    :untested("/accounts/:id/token"),
+  ])
+}
+
+test "no sequence of requests breaks a rule or gets a 500" (seed: request_search.Seed) {
+  set_time_limit(5m)
+  request_search.run(with_server, seed, set_up_pantry)
+}
