@@ -1,0 +1,145 @@
+// Runs generated steps on the server and on a plain model, and compares them after each. The model
+// is written from the rules, and shares no code with the server.
+import keys
+import server/scenarios { day, move_clock }
+import ./scene {
+  FoodBank, cancel, claim_cases, fake_keys, outcome, pick_up, recall, set_share, with_server,
+}
+
+with scenarios
+with Keys, keys.KeyChecks = fake_keys()
+
+// There are two pantries and two lots, and they're small, so that a few steps reach each limit.
+type Index = Int where 0 <= it <= 1
+type Few = Int where 1 <= it <= 4
+type Recent = Int where 0 <= it <= 2  // 0 is the latest claim.
+
+const lot_cases = 6
+const case_grams = [1000, 1500]
+const first_share = 6000
+
+type Step =
+  | reserve(pantry: Index, lot: Index, cases: Few)
+  | collect(which: Recent, cases: Few)
+  | give_up(which: Recent)
+  | change_share(pantry: Index, kilograms: Few)
+  | recall_lot(lot: Index)
+  | next_week
+
+type Steps = List<Step> where it.size <= 24
+
+data Entry {
+  pantry: Index,
+  lot: Index,
+  week: Int,
+  cases: Int,
+  collected: Int = 0,
+  canceled: Int = 0,
+}
+
+data Model {
+  week: Int = 0,
+  shares: List<Int> = [first_share, first_share],
+  recalled: List<Bool> = [false, false],
+  entries: List<Entry> = [],
+}
+
+fn Entry.waiting(self) -> Int { @cases - @collected - @canceled }
+
+fn Model.cases_left(self, lot: Index) -> Int {
+  lot_cases - @entries.filter(entry => entry.lot == lot).sum(entry => entry.cases - entry.canceled)
+}
+
+fn Model.used_grams(self, pantry: Index) -> Int {
+  @entries
+    .filter(entry => entry.pantry == pantry and entry.week == @week and not @recalled[entry.lot])
+    .sum(entry => (entry.cases - entry.canceled) * case_grams[entry.lot])
+}
+
+fn Model.reserve(edit self, pantry: Index, lot: Index, cases: Int) -> Text {
+  if @recalled[lot] { return "recalled" }
+  if cases > @cases_left(lot) { return "not_enough_stock" }
+  if @used_grams(pantry) + cases * case_grams[lot] > @shares[pantry] { return "over_share" }
+  @entries.push(Entry { pantry, lot, week: @week, cases })
+  "ok"
+}
+
+fn Model.collect(edit self, at: Int, cases: Int) -> Text {
+  if @recalled[@entries[at].lot] { return "recalled" }
+  if cases > @entries[at].waiting() { return "over_claim" }
+  @entries[at].collected += cases
+  "ok"
+}
+
+fn Model.give_up(edit self, at: Int) -> Text {
+  waiting = @entries[at].waiting()
+  if @recalled[@entries[at].lot] { return "recalled" }
+  if waiting == 0 { return "nothing_waiting" }
+  @entries[at].canceled += waiting
+  "ok"
+}
+
+fn compare_lot(model: Model, bank: FoodBank, lot: Index) {
+  list = bank.warehouse.get("/lots/{lot + 1}/recipients")
+  expect list.int_at("lot.cases_left") == model.cases_left(lot)
+
+  entries = model.entries.filter(entry => entry.lot == lot)
+  expect list.int_at("recipients.size") == Set.of(entries.map(entry => entry.pantry)).size
+  for at in 0..list.int_at("recipients.size") {
+    pantry_id = list.int_at("recipients.{at}.pantry_id")
+    own = entries.filter(entry => entry.pantry + 1 == pantry_id)
+    expect list.int_at("recipients.{at}.claimed_cases") == own.sum(entry => entry.cases)
+    expect list.int_at("recipients.{at}.collected_cases") == own.sum(entry => entry.collected)
+    expect list.int_at("recipients.{at}.waiting_cases") == own.sum(entry => entry.waiting())
+  }
+}
+
+// Rows are numbered from 1, so each id is one more than its place in the model.
+fn play(steps: [Step]) {
+  with_server(() => {
+    bank = FoodBank()
+    pantries = ["North", "South"].map(name => bank.add_pantry(name, share: first_share))
+    for grams in case_grams { _ = bank.add_lot(lot_cases, grams) }
+
+    var model = Model {}
+    for step in steps {
+      match step {
+        :reserve(pantry, lot, cases) => {
+          reply = claim_cases(pantries[pantry].manager, lot + 1, cases)
+          expect outcome(reply) == model.reserve(pantry, lot, cases)
+        }
+        :collect(which, cases) => if Size.of(model.entries.size - 1 - which) is some(at) {
+          expect outcome(pick_up(bank.warehouse, at + 1, cases)) == model.collect(at, cases)
+        }
+        :give_up(which) => if Size.of(model.entries.size - 1 - which) is some(at) {
+          reply = cancel(pantries[model.entries[at].pantry].manager, at + 1)
+          expect outcome(reply) == model.give_up(at)
+        }
+        :change_share(pantry, kilograms) => {
+          expect set_share(bank.coordinator, pantry + 1, kilograms * 1000).status() == 200
+          model.shares[pantry] = kilograms * 1000
+        }
+        :recall_lot(lot) => {
+          expect recall(bank.warehouse, lot + 1).status() == 200
+          model.recalled[lot] = true
+        }
+        :next_week => {
+          move_clock(day * 7)
+          model.week += 1
+        }
+      }
+
+      for index in 0..2 {
+        compare_lot(model, bank, index)
+        expect pantries[index].share().int_at("used_grams") == model.used_grams(index)
+      }
+    }
+  })
+}
+
+// Random steps soon recall both lots, so each run begins with claims for them to act on.
+test "the server agrees with a plain model" (first: Few, second: Few, steps: Steps) {
+  set_time_limit(5m)
+  opening: List<Step> = [:reserve(0, 0, first), :reserve(1, 0, second), :reserve(0, 1, 1)]
+  play(opening + steps)
+}
