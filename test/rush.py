@@ -1,0 +1,157 @@
+#!/usr/bin/env python3
+"""Runs two copies of the built server on one database, and has a crowd use both at once."""
+import collections
+import http.client
+import json
+import os
+import subprocess
+import time
+from concurrent.futures import ThreadPoolExecutor
+
+ADMIN = "the-admin-token-for-this-script"
+PORTS = [int(os.environ["PORT"]), int(os.environ["PORT"]) + 1]
+PANTRIES = 120  # more than a page of any list
+Pantry = collections.namedtuple("Pantry", "id token")
+
+
+def call(token, method, path, body=None, copy=0):
+    connection = http.client.HTTPConnection("127.0.0.1", PORTS[copy % 2], timeout=60)
+    try:
+        headers = {"authorization": f"Bearer {token}", "content-type": "application/json"}
+        connection.request(method, path, json.dumps(body) if body else None, headers)
+        response = connection.getresponse()
+        return response.status, response.read()
+    finally:
+        connection.close()
+
+
+def ok(*request):
+    status, body = call(*request)
+    assert status in (200, 201), (request, status, body)
+    return json.loads(body)
+
+
+def outcome(*request):
+    """Returns "ok", or the code of a 409."""
+    status, body = call(*request)
+    assert status in (200, 201, 409), (request, status, body)
+    return json.loads(body)["code"] if status == 409 else "ok"
+
+
+def at_once(count, act):
+    with ThreadPoolExecutor(48) as pool:
+        return list(pool.map(act, range(count)))
+
+
+def wait_until_up(copy):
+    deadline = time.monotonic() + 60
+    while True:
+        try:
+            if call(ADMIN, "GET", "/healthz", None, copy)[0] == 200:
+                return
+        except OSError:
+            pass
+        assert time.monotonic() < deadline, "the server didn't start"
+        time.sleep(0.1)
+
+
+def add_account(role, **more):
+    account = ok(ADMIN, "POST", "/accounts", {"name": role, "role": role, **more})
+    return ok(ADMIN, "POST", f"/accounts/{account['id']}/token")["token"]
+
+
+class FoodBank:
+    def __init__(self):
+        self.coordinator = add_account("coordinator")
+        self.warehouse = add_account("warehouse")
+
+    def add_pantry(self, name, grams):
+        details = {"name": name, "contact_name": "Cook", "phone": "555-0100"}
+        id = ok(self.coordinator, "POST", "/pantries", details)["id"]
+        ok(self.coordinator, "PUT", f"/pantries/{id}/share", {"weekly_grams": grams})
+        return Pantry(id, add_account("manager", pantry_id=id))
+
+    def add_lot(self, cases, case_grams=1000, name="Beans"):
+        lot = {"product": name, "source": name, "cases": cases, "case_grams": case_grams}
+        return ok(self.warehouse, "POST", "/lots", lot)["id"]
+
+    def recipients(self, lot):
+        return ok(self.warehouse, "GET", f"/lots/{lot}/recipients")["recipients"]
+
+
+def claim(pantry, lot, cases, copy):
+    return outcome(pantry.token, "POST", "/claims", {"lot_id": lot, "cases": cases}, copy)
+
+
+def last_cases_go_once(bank, pantries):
+    lot = bank.add_lot(51)
+    outcomes = at_once(PANTRIES, lambda i: claim(pantries[i], lot, 2, i))
+    assert collections.Counter(outcomes) == {"ok": 25, "not_enough_stock": PANTRIES - 25}
+    winners = {pantry.id for pantry, result in zip(pantries, outcomes) if result == "ok"}
+    assert {each["pantry_id"] for each in bank.recipients(lot)} == winners
+
+
+def share_is_spent_once(bank):
+    pantry = bank.add_pantry("Small", 10_500)
+    lots = [bank.add_lot(100) for _ in range(7)]
+    outcomes = at_once(60, lambda i: claim(pantry, lots[i % 7], 1, i))
+    assert collections.Counter(outcomes) == {"ok": 10, "over_share": 50}
+
+
+def recall_stops_a_rush(bank, pantries):
+    lot = bank.add_lot(10_000)
+    order = {"lot_id": lot, "cases": 2}
+    claims = at_once(PANTRIES, lambda i: ok(pantries[i].token, "POST", "/claims", order)["id"])
+    list_at_recall = []
+
+    def act(i):
+        if i == PANTRIES // 2:
+            ok(bank.coordinator, "POST", f"/lots/{lot}/recall", {"reason": "Listeria"})
+            list_at_recall.extend(bank.recipients(lot))
+        pickup = outcome(bank.warehouse, "POST", f"/claims/{claims[i]}/pickups", {"cases": 1}, i)
+        return pickup, claim(pantries[i], lot, 1, i + 1)
+
+    outcomes = at_once(PANTRIES, act)
+    assert outcomes[PANTRIES // 2] == ("recalled", "recalled")
+    assert list_at_recall == bank.recipients(lot)
+    listed = {each["pantry_id"]: each for each in list_at_recall}
+    for pantry, (pickup, claimed) in zip(pantries, outcomes):
+        assert {pickup, claimed} <= {"ok", "recalled"}
+        assert listed[pantry.id]["collected_cases"] == (1 if pickup == "ok" else 0)
+        assert listed[pantry.id]["claimed_cases"] == (3 if claimed == "ok" else 2)
+
+
+def largest_input_is_exact(bank):
+    name = "\U0001F95C" * 200
+    pantry = bank.add_pantry(name, 10**12)
+    lot = bank.add_lot(10**6, 10**7, name)
+    assert claim(pantry, lot, 10**6, 0) == "over_share"
+    made = ok(pantry.token, "POST", "/claims", {"lot_id": lot, "cases": 10**5})
+    ok(bank.warehouse, "POST", f"/claims/{made['id']}/pickups", {"cases": 10**5})
+    ok(bank.warehouse, "POST", f"/lots/{lot}/recall", {"reason": name * 10})
+    assert [each["collected_grams"] for each in bank.recipients(lot)] == [10**12]
+
+
+def main():
+    servers = []
+    try:
+        for port in PORTS:
+            settings = {**os.environ, "PORT": str(port), "ADMIN_TOKEN": ADMIN}
+            servers.append(subprocess.Popen([os.environ["PROGRAM"]], env=settings))
+        for copy in range(2):
+            wait_until_up(copy)
+
+        bank = FoodBank()
+        pantries = [bank.add_pantry(f"Pantry {i}", 100_000) for i in range(PANTRIES)]
+        last_cases_go_once(bank, pantries)
+        share_is_spent_once(bank)
+        recall_stops_a_rush(bank, pantries)
+        largest_input_is_exact(bank)
+    finally:
+        for server in servers:
+            server.terminate()
+        for server in servers:
+            server.wait()
+
+
+main()
