@@ -62,7 +62,8 @@ pub fn add_claim(edit tx: Tx, manager: Manager, lot_id: Int, week: Date, cases: 
   )
 
   row.required(tx.execute_one<Int>("""
-    insert into {access.claims_for_ledger(manager.user)} (lot_id, pantry_id, week, cases, claimed_by)
+    insert into {access.claims_for_ledger(manager.user)}
+      (lot_id, pantry_id, week, cases, claimed_by)
     values ({lot_id}, {manager.pantry_id}, {week}, {cases}, {manager.user.account.id}) returning id
     """))
 }

@@ -1,7 +1,8 @@
 // A food bank shares its donations with partner pantries, which claim cases against a weekly share
 // by weight. Any number of copies of this server can share the database.
 //
-// NOTES.md lists the rules that must always hold. database.stet has the tables, and access.stet
+// NOTES.md lists the rules that must always hold. allotment.stet decides what a pantry may have,
+// ledger.stet locks and saves, database.stet refuses any commit that breaks a rule, and access.stet
 // says who may do what.
 
 import cores
@@ -22,6 +23,21 @@ import ./pantries
 import ./pickups
 import ./recalls
 import ./shares
+
+// Only these functions write to the database, so no route can go around the claims below.
+claim never uses Db.write except [
+  ledger.add_claim,
+  ledger.add_pickup,
+  ledger.cancel,
+  ledger.recall,
+  accounts.add_account,
+  accounts.replace_token,
+  accounts.revoke_token,
+  pantries.add_pantry,
+  pantries.update_pantry,
+  shares.save_share,
+  lots.record_lot,
+]
 
 // No route saves a claim unless, in the same transaction, it has locked the pantry's share and then
 // the lot, and what it read under those locks has room for the claim.
@@ -96,8 +112,7 @@ pub fn main() {
   opened.migrate<database.Migrations>()
 
   // Up to four cores serve requests. They share what's created above, and the database's
-  // connections. Each has its own copy of anything that's created inside this call
-  // (`stet doc SERVICE.cores`).
+  // connections. Each has its own copy of anything that's created inside this call.
   cores.each(config.core_count(port), _ => {
     with Db = opened, settings.Given = settings.give(time_zone) {
       http.serve(
