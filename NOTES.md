@@ -29,3 +29,10 @@ The brief doesn't settle these. Each says what the service does until the owner 
 - A claim is granted whole or not at all. If it fits neither the stock nor the share, the refusal
   names the stock.
 - A claim counts against the week in which it was made, whenever it's collected. It never expires.
+- The recall list includes a pantry that canceled all that it claimed. Those that collected the most
+  come first, and each has its contact as it is now.
+- Pantries and accounts are never deleted. To retire a pantry, set its share to zero and revoke its
+  managers' tokens. An account's role and pantry don't change, so add another account for that.
+- Two pantries can't have exactly the same name. A phone number may have any form that has a digit.
+- Weights are whole grams. A lot has up to 1,000,000 cases of up to 10 tonnes each, and a share is up
+  to a million tonnes. A name has up to 200 characters, and a recall's reason up to 2,000.

@@ -1,4 +1,95 @@
 # Pantry allotment service
 
-An HTTP service on Postgres, through which a food bank shares donations with partner pantries.
-SPEC.md has the brief, and NOTES.md has the rules.
+An HTTP service on Postgres, through which a food bank shares donations with partner pantries. The
+warehouse records lots, a coordinator gives each pantry a weekly share by weight, and pantry managers
+claim cases. A recall freezes a lot, and lists every pantry that has any of it.
+
+- **A week** begins at midnight on Monday, in `TIME_ZONE`. Unused share isn't carried over.
+- **A claim** may be collected in several trips. Canceling it returns the uncollected cases to the
+  lot, and their weight to the share of the week in which it was made.
+- **A recall** returns the lot's weight to each pantry's share, even if it was collected. It stops
+  cancellations too, so the amounts on its list are final.
+
+NOTES.md has the open questions and the finer rules.
+
+## Running it
+
+    stet build
+    export ADMIN_TOKEN=$(openssl rand -hex 16) TIME_ZONE=America/Chicago
+    kit/bin/with-database tmp/main &
+
+That serves http://127.0.0.1:8080 on a development database, and needs Postgres 14 or later to be
+installed. In production, set `DATABASE_URL` and run the program itself. It creates its own tables,
+and several copies may share them if they have the same `TIME_ZONE` (UTC by default). `HOST` and
+`PORT` say where to listen, and `HOSTS` lists the names that it answers to.
+
+On an empty database, this takes one lot from its arrival to its recall:
+
+    api() { curl -s -X "$2" "127.0.0.1:8080$3" -H "Authorization: Bearer $1" --json "$4"; echo; }
+    token() { api $ADMIN_TOKEN POST /accounts/$1/token | cut -d '"' -f 4; }
+
+    api $ADMIN_TOKEN POST /accounts '{"name": "Cora", "role": "coordinator"}'; CORA=$(token 2)
+    api $ADMIN_TOKEN POST /accounts '{"name": "Wes", "role": "warehouse"}'; WES=$(token 3)
+    api $CORA POST /pantries '{"name": "Northside", "contact_name": "Ann", "phone": "555-0100"}'
+    api $CORA PUT /pantries/1/share '{"weekly_grams": 100000}'
+    api $ADMIN_TOKEN POST /accounts '{"name": "Ann", "role": "manager", "pantry_id": 1}'; ANN=$(token 4)
+
+    api $WES POST /lots '{"product": "Spinach", "source": "Hill Farm", "cases": 40, "case_grams": 4500}'
+    api $ANN POST /claims '{"lot_id": 1, "cases": 10}'
+    api $WES POST /claims/1/pickups '{"cases": 6}'
+    api $WES POST /lots/1/recall '{"reason": "Listeria"}'
+    api $WES GET /lots/1/recipients
+
+The last reply has the lot, and these `recipients`. Waiting cases were claimed and never collected.
+
+    [{"pantry_id":1,"name":"Northside","contact_name":"Ann","phone":"555-0100","claimed_cases":10,
+      "collected_cases":6,"collected_grams":27000,"waiting_cases":4,"canceled_cases":0}]
+
+## Routes
+
+*Staff* are the warehouse, coordinators and the admin. Where a route is open to all roles, a manager
+reaches only their own pantry and its claims, and gets 404 for another's.
+
+| Route | Who | Takes |
+|-|-|-|
+| `GET /me` | all | |
+| `GET /accounts`, `POST /accounts` | admin | `name`, `role`, and a manager's `pantry_id` |
+| `POST /accounts/:id/token`, `DELETE /accounts/:id/token` | admin | Nothing. Either ends the last token |
+| `GET /pantries`, `GET /pantries/:id` | all | |
+| `POST /pantries`, `PUT /pantries/:id` | coordinator | `name`, `contact_name`, `phone` |
+| `GET /pantries/:id/share` | all | Nothing. It shows what's used and left this week |
+| `PUT /pantries/:id/share` | coordinator | `weekly_grams` |
+| `GET /lots`, `GET /lots/:id` | all | `?available=true`, `?search=` a product or source |
+| `POST /lots` | warehouse | `product`, `source`, `cases`, `case_grams` |
+| `POST /lots/:id/recall` | staff | `reason` |
+| `GET /lots/:id/recipients` | staff | Nothing. It works before a recall too, and is never paged |
+| `GET /claims`, `GET /claims/:id` | all | `?pantry_id=`, `?lot_id=`, `?waiting=true` |
+| `POST /claims` | manager | `lot_id`, `cases` |
+| `POST /claims/:id/cancel` | all | |
+| `GET /claims/:id/pickups` | all | |
+| `POST /claims/:id/pickups` | warehouse | `cases` |
+| `GET /healthz` | no token needed | |
+
+- A list has up to 100 `items`. If it has a `next`, pass that as `?after=` to get more.
+- A refused claim, pickup or cancellation gets 409, with the `code` `recalled`, `not_enough_stock`,
+  `over_share`, `over_claim` or `nothing_waiting`.
+- Send an `Idempotency-Key` header with a lot, a claim or a pickup, so that a retry within a day
+  can't record it twice.
+
+## How sure we are
+
+**Proved,** of the numbers that the server has read from the database:
+- A claim is allowed exactly when the lot isn't recalled, and it fits both the cases left and the
+  share left. A pickup is allowed exactly when the lot isn't recalled and that many cases are waiting.
+- No route saves a claim, a pickup or a cancellation unless it has called for the locks in the same
+  transaction, and what it read under them allows that.
+
+The SQL that takes those locks, reads those numbers and saves the rows is only tested.
+
+**Checked by the database at every commit,** whichever route made the change: a lot isn't overclaimed, a new
+claim fits its week's share, pickups don't exceed their claim, a recalled lot and its claims don't
+change, and no lot, claim or pickup is deleted or moved to another pantry.
+
+**Only tested:** the recall list, which week it is, which roles and rows each route allows, and
+retries. The tests include simulated races and crashes, a comparison with a plain model, and a crowd
+using two real copies of the server at once (test/rush.py).
