@@ -94,7 +94,7 @@ pub Migrations is db.Schema {
         create index claim_waiting on claim (id) where waiting_cases > 0
         """,
     ),
-    // A claim has to take its cases from the lot's row, so it can't be added to a frozen lot.
+    // A claim has to take its cases from the lot's row.
     db_rules.always(
       "stock_adds_up",
       "lot",
@@ -162,6 +162,22 @@ pub Migrations is db.Schema {
         new.lot_id = old.lot_id and new.pantry_id = old.pantry_id and new.week = old.week
           and new.cases = old.cases and new.canceled_cases >= old.canceled_cases
         """,
+    ),
+    // A recall finds a lot by its product and source, and its claims were weighed by case_grams.
+    db_rules.on_update(
+      "lot_is_final",
+      "lot",
+      """
+        new.id = old.id and new.product = old.product and new.source = old.source
+          and new.case_grams = old.case_grams and new.cases = old.cases
+        """,
+    ),
+    // stock_adds_up misses a claim that's canceled from the start, which leaves its lot's row
+    // alone.
+    db_rules.on_insert(
+      "recalled_lot_takes_no_claim",
+      "claim",
+      "(select recalled_at is null from lot where lot.id = new.lot_id)",
     ),
   ]
 }

@@ -110,3 +110,40 @@ test "the database keeps what a recall needs" {
     expect verdict(["update claim set pantry_id = 2 where id = 1"]) == "claim_is_final"
   })
 }
+
+test "the database keeps a lot as it was recorded, whether or not it has been claimed" {
+  with_history(() => {
+    expect verdict([
+      """
+        insert into lot (product, source, case_grams, cases, cases_left, recorded_by)
+        values ('Beans', 'Hill Farm', 1000, 5, 5, 1)
+        """,
+    ]) == "saved"
+
+    for id in [1, 3] {
+      expect verdict(["update lot set product = 'Rice' where id = {id}"]) == "lot_is_final"
+      expect verdict(["update lot set source = 'Dale Farm' where id = {id}"]) == "lot_is_final"
+      expect verdict(["update lot set case_grams = 999 where id = {id}"]) == "lot_is_final"
+      expect verdict([
+        "update lot set cases = cases + 1, cases_left = cases_left + 1 where id = {id}",
+      ]) == "lot_is_final"
+    }
+
+    expect verdict(["update lot set id = 4 where id = 3"]) == "lot_is_final"
+    expect verdict(["delete from lot where id = 3"]) == "lot_is_kept"
+  })
+}
+
+fn insert_canceled_claim(lot_id: Int) -> Sql {
+  """
+    insert into claim (lot_id, pantry_id, week, cases, canceled_cases, claimed_by)
+    values ({lot_id}, 1, '2027-03-01', 1, 1, 1)
+    """
+}
+
+test "the database refuses a claim on a recalled lot, even one that takes no cases" {
+  with_history(() => {
+    expect verdict([insert_canceled_claim(lot_id: 2)]) == "recalled_lot_takes_no_claim"
+    expect verdict([insert_canceled_claim(lot_id: 1)]) == "saved"
+  })
+}
