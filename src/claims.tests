@@ -1,5 +1,5 @@
 import keys
-import server/scenarios { day, move_clock }
+import server/scenarios { day, kill, move_clock, start }
 import ./scene {
   FoodBank, add_manager, cancel, claim_cases, fake_keys, outcome, pick_up, recall, set_share,
   with_server,
@@ -50,6 +50,21 @@ test "a share starts afresh on Monday, and what's unused isn't carried over" {
     move_clock(20m)
     expect outcome(claim_cases(north.manager, lot, 4)) == "over_share"
     expect claim_cases(north.manager, lot, 3).text_at("week") == "2027-03-08"
+  })
+}
+
+test "claims are accepted as the week turns, in the zones furthest from UTC" {
+  (time_zone, hours_ahead) = each(("Pacific/Kiritimati", 14), ("Etc/GMT+12", -12))
+  with_server(() => {
+    bank = FoodBank()
+    (north, lot) = (bank.add_pantry("North", share: 1000), bank.add_lot(20))
+    kill()
+    start(["TIME_ZONE={time_zone}"])
+
+    move_clock(day * 6 + 14h + 50m - 1h * hours_ahead)  // Ten minutes before midnight there.
+    expect claim_cases(north.manager, lot, 1).text_at("week") == "2027-03-01"
+    move_clock(20m)
+    expect claim_cases(north.manager, lot, 1).text_at("week") == "2027-03-08"
   })
 }
 

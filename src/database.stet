@@ -179,5 +179,15 @@ pub Migrations is db.Schema {
       "claim",
       "(select recalled_at is null from lot where lot.id = new.lot_id)",
     ),
+    // A claim that's filed under another week would escape claim_fits_share. The database doesn't
+    // know TIME_ZONE, so this allows a day on either side.
+    db_rules.on_insert(
+      "claim_is_in_its_week",
+      "claim",
+      """
+        extract(isodow from new.week) = 1
+          and (new.claimed_at at time zone 'UTC')::date between new.week - 1 and new.week + 7
+        """,
+    ),
   ]
 }

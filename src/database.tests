@@ -1,7 +1,7 @@
 // These go around the routes, as a later mistake might, to show that the database refuses too.
 import keys
 import sql
-import server/scenarios
+import server/scenarios { day, move_clock }
 import server/test_db
 import ./scene { FoodBank, fake_keys, pick_up, recall, with_server }
 
@@ -70,6 +70,31 @@ test "the database refuses a claim past the stock or the share" {
     expect verdict([insert_claim(lot_id: 1, pantry_id: 2, cases: 1)]) == "stock_adds_up"
     expect whole_claim(lot_id: 1, pantry_id: 1, cases: 3) == "claim_fits_share"
     expect whole_claim(lot_id: 1, pantry_id: 1, cases: 2) == "saved"
+  })
+}
+
+// Pantry 1's share has room for these three cases in any week but this one.
+fn claim_in_week(week: Str) -> Text {
+  verdict([
+    "update lot set cases_left = cases_left - 3 where id = 1",
+    """
+      insert into claim (lot_id, pantry_id, week, cases, claimed_by)
+      values (1, 1, {week}::text::date, 3, 1)
+      """,
+  ])
+}
+
+test "the database refuses a claim that escapes its share by naming another week" {
+  with_history(() => {
+    expect claim_in_week("2027-03-01") == "claim_fits_share"
+    for week in ["2027-02-15", "2027-02-28", "2027-03-02", "2027-03-08"] {
+      expect claim_in_week(week) == "claim_is_in_its_week"
+    }
+
+    move_clock(day)
+    expect claim_in_week("2027-02-22") == "claim_is_in_its_week"
+    move_clock(day * 6)
+    expect claim_in_week("2027-03-08") == "saved"
   })
 }
 
