@@ -23,6 +23,7 @@ import ./pantries
 import ./pickups
 import ./recalls
 import ./shares
+import ./weeks
 
 // Only these functions write to the database, so no route can go around the claims below.
 claim never uses Db.write except [
@@ -54,9 +55,9 @@ claim before ledger.add_claim(_, manager, lot_id, week, cases) inside db.change 
   }
 }
 
-// One reading of the stock and the share is never spent twice.
-claim before ledger.add_claim(_, _, _, _, _) inside claims.make_claim {
-  not ledger.add_claim called
+// A claim counts against the week that it is now.
+claim before ledger.add_claim(_, _, _, week, _) inside db.change {
+  any weeks.current(_) returned this_week { week == this_week }
 }
 
 // Locks are always taken in one order, so two claims can't wait for each other.
@@ -76,6 +77,27 @@ claim before ledger.cancel(_, _, claim_id, canceled) inside db.change {
     locked_id == claim_id and not held.is_recalled and canceled == held
   }
 }
+
+// No route recalls a lot unless it has locked it, and found that there's no recall to overwrite.
+claim before ledger.recall(_, _, lot_id, _) inside db.change {
+  any ledger.lock_lot(_, locked_id) returned stock { locked_id == lot_id and not stock.is_recalled }
+}
+
+// A lot has been read under its lock, and nothing has been saved that would put that out of date.
+spec fn reading_is_unspent() -> Bool {
+  ledger.lock_lot returned _
+    and not ledger.add_claim called
+    and not ledger.add_pickup called
+    and not ledger.cancel called
+    and not ledger.recall called
+}
+
+// One reading is never spent twice, even on two kinds of write. These name the handlers, since
+// db.change runs one again after a conflict.
+claim before ledger.add_claim inside claims.make_claim { reading_is_unspent() }
+claim before ledger.add_pickup inside pickups.record_pickup { reading_is_unspent() }
+claim before ledger.cancel inside claims.cancel_claim { reading_is_unspent() }
+claim before ledger.recall inside recalls.recall_lot { reading_is_unspent() }
 
 fn add_routes(edit router: http.Router<Text>) {
   accounts.add_routes(edit router)
