@@ -62,6 +62,29 @@ fn show_claim(user: User, edit tx: Tx, id: Int) -> Claim {
 data NewClaim is Json { lot_id: Int, cases: Cases }
 
 fn make_claim(manager: Manager, edit tx: Tx, new: NewClaim) -> Created<Claim> {
+  // What's saved is what was asked for, and a success means that it was saved.
+  claim before ledger.add_claim(_, claimant, lot_id, _, cases) {
+    claimant.pantry_id == manager.pantry_id and lot_id == new.lot_id and cases == new.cases
+  }
+
+  claim if succeeds { ledger.add_claim returned _ }
+
+  // A claim that fits is never turned away, unless a read or a write fails.
+  claim if fails {
+    weeks.current failed
+      or ledger.lock_share failed
+      or ledger.lock_lot failed
+      or ledger.add_claim failed
+      or show_claim failed
+      or any ledger.lock_lot(_, lot_id) returned stock {
+        lot_id == new.lot_id and any ledger.lock_share returned allowance {
+          stock.is_recalled
+            or new.cases > stock.cases_left
+            or allowance.used_grams + new.cases * stock.case_grams > allowance.weekly_grams
+        }
+      }
+  }
+
   week = weeks.current(edit tx)
   allowance = ledger.lock_share(edit tx, manager, week)
   stock = ledger.lock_lot(edit tx, new.lot_id)
@@ -73,6 +96,18 @@ fn make_claim(manager: Manager, edit tx: Tx, new: NewClaim) -> Created<Claim> {
 
 // Staff may cancel too, or a pantry that never came would hold its cases forever.
 fn cancel_claim(user: User, edit tx: Tx, id: Int) -> Claim {
+  claim before ledger.cancel(_, _, claim_id, _) { claim_id == id }
+  claim if succeeds { ledger.cancel returned _ }
+
+  // Waiting cases can be given up until a recall, unless a read fails.
+  claim if fails {
+    ledger.lock_claim failed
+      or show_claim failed
+      or any ledger.lock_claim(_, _, claim_id) returned held {
+        claim_id == id and (held.is_recalled or held.waiting_cases == 0)
+      }
+  }
+
   held = ledger.lock_claim(edit tx, user, id)
   if allotment.cancel_refusal(held) is some(refusal) { fail refusal.error() }
 

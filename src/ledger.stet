@@ -26,6 +26,12 @@ pub fn lock_claim(edit tx: Tx, user: User, claim_id: Int) -> Held {
     }
   }
 
+  // So are the cases that are waiting.
+  claim before Tx.one<Size> { lock_lot returned _ }
+  claim if succeeds {
+    last Tx.one<Size> returned some(waiting) and waiting == result.waiting_cases
+  }
+
   claims = access.visible_claims(user)
   lot_id = error.found(tx.one<Int>("select lot_id from {claims} where id = {claim_id}"))
   stock = lock_lot(edit tx, lot_id)
@@ -38,6 +44,15 @@ pub fn lock_claim(edit tx: Tx, user: User, claim_id: Int) -> Held {
 
 // Locks the share, so that a pantry's claims on different lots take turns.
 pub fn lock_share(edit tx: Tx, manager: Manager, week: Date) -> Allowance {
+  // What's been used is added up once the share has been read, for the same pantry and week.
+  claim before used_grams(_, _, pantry_id, summed_week) {
+    Tx.one<ShareGrams> returned _ and pantry_id == manager.pantry_id and summed_week == week
+  }
+
+  claim if succeeds {
+    result.weekly_grams == 0 or used_grams returned result.used_grams
+  }
+
   weekly_grams = tx.one<ShareGrams>(
     "select weekly_grams from {access.share_to_lock(manager)} for no key update"
   ) else return Allowance.no_share()
@@ -57,6 +72,11 @@ pub fn used_grams(edit tx: Tx, user: User, pantry_id: Int, week: Date) -> Size {
 
 // Returns the new claim's id.
 pub fn add_claim(edit tx: Tx, manager: Manager, lot_id: Int, week: Date, cases: Cases) -> Int {
+  // It takes the cases from the lot once, and adds one row.
+  claim if succeeds {
+    Tx.must_change.calls.size == 1 and Tx.execute_one.calls.size == 1
+  }
+
   tx.must_change(
     "update {access.lots_for_ledger()} set cases_left = cases_left - {cases} where id = {lot_id}"
   )
@@ -70,6 +90,11 @@ pub fn add_claim(edit tx: Tx, manager: Manager, lot_id: Int, week: Date, cases: 
 
 // Returns the new pickup's id.
 pub fn add_pickup(edit tx: Tx, staff: Warehouse, claim_id: Int, cases: Cases) -> Int {
+  // It counts the cases as collected once, and adds one row.
+  claim if succeeds {
+    Tx.must_change.calls.size == 1 and Tx.execute_one.calls.size == 1
+  }
+
   tx.must_change("""
     update {access.claims_for_ledger(staff.user)} set collected_cases = collected_cases + {cases}
     where id = {claim_id}

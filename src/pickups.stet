@@ -23,12 +23,30 @@ fn list_pickups(user: User, edit tx: Tx, id: Int, paging: Paging) -> Page<Pickup
   tx.page<Pickup>(access.visible_pickups(user).where("claim_id = {id}"), "id", paging.page())
 }
 
+fn show_pickup(user: User, edit tx: Tx, id: Int) -> Pickup {
+  row.required(tx.find<Pickup>(access.visible_pickups(user), id))
+}
+
 data NewPickup is Json { cases: Cases }
 
 fn record_pickup(staff: Warehouse, edit tx: Tx, id: Int, new: NewPickup) -> Created<Pickup> {
+  // What's saved is what was asked for, and a success means that it was saved.
+  claim before ledger.add_pickup(_, _, claim_id, cases) { claim_id == id and cases == new.cases }
+  claim if succeeds { ledger.add_pickup returned _ }
+
+  // A pickup that fits is never turned away, unless a read or a write fails.
+  claim if fails {
+    ledger.lock_claim failed
+      or ledger.add_pickup failed
+      or show_pickup failed
+      or any ledger.lock_claim(_, _, claim_id) returned held {
+        claim_id == id and (held.is_recalled or new.cases > held.waiting_cases)
+      }
+  }
+
   held = ledger.lock_claim(edit tx, staff.user, id)
   if allotment.pickup_refusal(held, new.cases) is some(refusal) { fail refusal.error() }
 
   pickup_id = ledger.add_pickup(edit tx, staff, id, new.cases)
-  Created(row.required(tx.find<Pickup>(access.visible_pickups(staff.user), pickup_id)))
+  Created(show_pickup(staff.user, edit tx, pickup_id))
 }

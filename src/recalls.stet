@@ -24,6 +24,20 @@ data Recall is Json { reason: Reason }
 
 // Two people may act on the same notice, so a second recall isn't an error.
 fn recall_lot(staff: Staff, edit tx: Tx, id: Int, recall: Recall) -> Lot {
+  claim before ledger.recall(_, _, lot_id, _) { lot_id == id }
+
+  // Nobody is told that a lot is recalled unless it already was, or the recall has been saved.
+  claim if succeeds {
+    any ledger.lock_lot(_, lot_id) returned stock {
+      lot_id == id and (stock.is_recalled or ledger.recall returned _)
+    }
+  }
+
+  // A recall is never turned away, unless a read fails.
+  claim if fails {
+    ledger.lock_lot failed or Tx.find failed or row.required failed
+  }
+
   if not ledger.lock_lot(edit tx, id).is_recalled {
     ledger.recall(edit tx, staff, id, recall.reason)
   }
