@@ -8,5 +8,5 @@ limits src/main.stet
   // One file says which rows a statement can reach. Plain SQL can reach any.
   only src/access may use server/tables
   only src/ledger may use src/access.lots_for_ledger, src/access.claims_for_ledger
-  only src/ledger may use src/access.pickups_for_ledger
+  only src/ledger may use src/access.pickups_for_ledger, src/access.share_to_lock
   nobody may use db.unchecked

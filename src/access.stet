@@ -74,6 +74,10 @@ pub check Manager { pub user: User, pub pantry_id: Int }
 pub Manager is verbs.Caller<Text> {
   checks = ["manager"]
   fn admit(take by: SignedIn<Text>, _given: (), edit tx: Tx) -> Manager {
+    claim if succeeds {
+      result.user.account.role == :manager and result.user.account.pantry_id == result.pantry_id
+    }
+
     user = User { account: account_with_role(edit tx, by, [:manager]) }
     pantry_id = user.confined_to() else panic("a manager is confined to a pantry")
     Manager { user, pantry_id }
@@ -86,6 +90,8 @@ pub check Staff { pub user: User }
 pub Staff is verbs.Caller<Text> {
   checks = ["staff"]
   fn admit(take by: SignedIn<Text>, _given: (), edit tx: Tx) -> Staff {
+    claim if succeeds { result.user.account.role != :manager }
+
     account = account_with_role(edit tx, by, [:warehouse, :coordinator, :admin])
     Staff { user: User { account } }
   }
@@ -96,6 +102,8 @@ pub check Warehouse { pub user: User }
 pub Warehouse is verbs.Caller<Text> {
   checks = ["warehouse"]
   fn admit(take by: SignedIn<Text>, _given: (), edit tx: Tx) -> Warehouse {
+    claim if succeeds { result.user.account.role == :warehouse }
+
     Warehouse { user: User { account: account_with_role(edit tx, by, [:warehouse]) } }
   }
 }
@@ -105,6 +113,10 @@ pub check Coordinator {}
 pub Coordinator is verbs.Caller<Text> {
   checks = ["coordinator"]
   fn admit(take by: SignedIn<Text>, _given: (), edit tx: Tx) -> Coordinator {
+    claim if succeeds {
+      any account_with_role returned account { account.role == :coordinator }
+    }
+
     _ = account_with_role(edit tx, by, [:coordinator])
     Coordinator {}
   }
@@ -116,6 +128,10 @@ pub check Admin {}
 pub Admin is verbs.Caller<Text> {
   checks = ["admin"]
   fn admit(take by: SignedIn<Text>, _given: (), edit tx: Tx) -> Admin {
+    claim if succeeds {
+      any account_with_role returned account { account.role == :admin }
+    }
+
     _ = account_with_role(edit tx, by, [:admin])
     Admin {}
   }
@@ -198,6 +214,7 @@ pub fn visible_shares(user: User) -> sql.Rows<Shares> {
 
 pub fn shares_to_edit(_: Coordinator) -> sql.Writable<Shares, sql.Everyone> { Shares.rows() }
 
+// package.stet lets only ledger.stet call this.
 pub fn share_to_lock(manager: Manager) -> sql.Writable<Shares, sql.Everyone> {
   Shares.rows().where("pantry_id = {manager.pantry_id}")
 }

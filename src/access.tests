@@ -41,6 +41,19 @@ fn set_up_pantry(name: Str) -> Customer {
       ([pantry.manager, bank.warehouse], "select * from share"),
       ([pantry.manager, bank.coordinator], "select * from pickup"),
     ],
+    // These cover a route that's added later, until it's listed as part of someone's job.
+    refused: [
+      (pantry.manager, "POST PUT PATCH DELETE /* except /claims /claims/:id/cancel"),
+      (
+        bank.warehouse,
+        "POST PUT PATCH DELETE /* except /lots /lots/:id/recall /claims/:id/cancel /claims/:id/pickups",
+      ),
+      (
+        bank.coordinator,
+        "POST PUT PATCH DELETE /* except /pantries/* /lots/:id/recall /claims/:id/cancel",
+      ),
+      (admin(), "POST PUT PATCH DELETE /* except /accounts/* /lots/:id/recall /claims/:id/cancel"),
+    ],
     leavers: [(leaver, admin().new_request("DELETE", "/accounts/{leaver_id}/token", ""))],
   }
 }
