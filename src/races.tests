@@ -127,3 +127,27 @@ test "the list that follows a recall is final, whatever was in flight" {
     expect bank.coordinator.get("/lots/{lot}/recipients").body == list.body
   })
 }
+
+test "a list that's asked for before a recall is whole, whatever is in flight" {
+  with_server(() => {
+    bank = FoodBank()
+    (north, south) = (bank.add_pantry("North", share: 9000), bank.add_pantry("South", share: 9000))
+    lot = bank.add_lot(5)
+    id = north.reserve(lot, 3)
+
+    (canceled, claimed, list) = simulate(only: [], () => {
+      tasks.all(
+        () => outcome(cancel(north.manager, id)),
+        () => outcome(claim_cases(south.manager, lot, 1)),
+        () => bank.coordinator.get("/lots/{lot}/recipients"),
+      )
+    })
+
+    expect canceled == "ok" and claimed == "ok" and list.status() == 200
+    waiting = List.filled_by(
+      list.int_at("recipients.size"),
+      at => list.int_at("recipients.{at}.waiting_cases"),
+    )
+    expect list.int_at("lot.cases_left") + waiting.sum() == 5
+  })
+}

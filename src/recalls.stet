@@ -63,6 +63,21 @@ data RecallList is Json { lot: Lot, recipients: List<Recipient> }
 // This isn't paged, so nobody can take a part of it for the whole. It even has a pantry that
 // canceled, in case cases left the dock without being recorded.
 fn list_recipients(staff: Staff, edit tx: Tx, id: Int) -> RecallList {
+  // No list is sent that misses a pantry, however many there are.
+  claim if succeeds {
+    any claimants(_, _, lot_id) returned pantry_ids {
+      lot_id == id and every pantry_id in pantry_ids {
+        any recipient in result.recipients { recipient.pantry_id == pantry_id }
+      }
+    }
+  }
+
+  // Nor is one that misses a case. Each is on offer, or is listed as collected or waiting.
+  claim if succeeds {
+    result.recipients.sum(recipient => recipient.collected_cases + recipient.waiting_cases)
+      == result.lot.cases - result.lot.cases_left
+  }
+
   lot = error.found(tx.find<Lot>(access.lots(), id))
   recipients = tx.all<Recipient>("""
     select pantry_id, name, contact_name, phone,
@@ -78,5 +93,27 @@ fn list_recipients(staff: Staff, edit tx: Tx, id: Int) -> RecallList {
     order by collected_cases desc, waiting_cases desc, pantry_id
     """)
 
+  // All three reads see one moment, so only a bug can make them disagree. Staff would trust a short
+  // list and stop phoning, where an error gets noticed.
+  if not is_complete(recipients, claimants(edit tx, staff, id), lot.cases - lot.cases_left) {
+    panic("the recall list doesn't agree with its lot's claims")
+  }
+
   RecallList { lot, recipients }
+}
+
+// Returns each pantry that has a claim on the lot. It reads them as one row, and with no join, so
+// that a limit or a missing row can't shorten both this and the list.
+fn claimants(edit tx: Tx, staff: Staff, lot_id: Int) -> List<Int> {
+  row.required(tx.one<List<Int>>("""
+    select coalesce(array_agg(distinct pantry_id), array[]::bigint[])
+    from {access.visible_claims(staff.user)} where lot_id = {lot_id}
+    """))
+}
+
+fn is_complete(recipients: [Recipient], pantry_ids: [Int], promised_cases: Int) -> Bool {
+  listed = Set.of(recipients.map(recipient => recipient.pantry_id))
+  pantry_ids.all(pantry_id => listed.has(pantry_id))
+    and recipients.sum(recipient => recipient.collected_cases + recipient.waiting_cases)
+      == promised_cases
 }

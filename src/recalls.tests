@@ -1,5 +1,9 @@
 import keys
+import server/db { Schema }
 import server/scenarios { day, kill, move_clock, start }
+import server/test_db
+import ./database
+import ./main
 import ./scene {
   FoodBank, admin, cancel, fake_keys, pantry_body, pick_up, recall, set_share, with_server,
 }
@@ -96,5 +100,31 @@ test "ten years on, the list still has a pantry that has left, with its latest n
     list = bank.warehouse.get("/lots/{lot}/recipients")
     expect list.text_at("recipients.0.phone") == "555-0199"
     expect list.int_at("recipients.0.collected_cases") == 5
+  })
+}
+
+// Each of 3,000 pantries has claimed one case of lot 1. Every third has since canceled.
+const crowd: Sql = """
+  with
+    pantries as (
+      insert into pantry (name, contact_name, phone)
+      select 'Pantry ' || n, 'Cook', '555-0100' from generate_series(1, 3000) n returning id),
+    shares as (insert into share select id, 1000 from pantries),
+    lots as (
+      insert into lot (product, source, case_grams, cases, cases_left, recorded_by)
+      values ('Beans', 'Hill Farm', 1000, 2000, 0, 1) returning id)
+  insert into claim (lot_id, pantry_id, week, cases, canceled_cases, claimed_by)
+  select lots.id, pantries.id, '2027-03-01', 1, (pantries.id % 3 = 0)::int, 1 from lots, pantries
+  """
+
+test "the list has every one of thousands of pantries, down to the last that canceled" {
+  set_time_limit(2m)
+  test_db.run(main.main, database.Migrations.steps, inserts: [crowd], () => {
+    expect recall(admin(), 1).status() == 200
+    reply = admin().get("/lots/1/recipients")
+    listed = json.decode<RecallList>(reply.body).recipients.map(recipient => recipient.pantry_id)
+
+    ids = List.filled_by(3000, i => i + 1)
+    expect listed == ids.filter(id => id % 3 != 0) + ids.filter(id => id % 3 == 0)
   })
 }
