@@ -57,18 +57,6 @@ test "a claim that races a recall is saved before it, or refused" {
   })
 }
 
-test "whatever fails, a claim that's sent again with its key is made once" {
-  with_server(() => {
-    bank = FoodBank()
-    (north, lot) = (bank.add_pantry("North", share: 9000), bank.add_lot(5))
-    manager = north.manager.with_header("idempotency-key", "k")
-
-    _ = simulate(() => claim_cases(manager, lot, 2))
-    expect claim_cases(manager, lot, 2).status() == 201
-    expect bank.cases_left(lot) == 3 and north.remaining_grams() == 7000
-  })
-}
-
 test "two people at the dock can't hand over the same cases" {
   with_server(() => {
     bank = FoodBank()

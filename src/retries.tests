@@ -1,0 +1,92 @@
+// A lot, a claim or a pickup that's sent again with its Idempotency-Key is recorded once.
+import keys
+import tasks
+import server/scenarios { Reply, kill, move_clock, start }
+import server/test_db
+import ./scene { FoodBank, Pantry, claim_cases, fake_keys, lot_body, pick_up, recall, with_server }
+
+with scenarios
+with Keys, keys.KeyChecks = fake_keys()
+
+type Write = new_lot | new_claim | new_pickup
+
+// Lot 1 and claim 1 have room for each write many times over, so only its key can stop a second.
+fn with_room(scene: fn(FoodBank, Pantry)) {
+  with_server(() => {
+    bank = FoodBank()
+    north = bank.add_pantry("North", share: 90_000)
+    _ = north.reserve(bank.add_lot(50), 20)
+    scene(bank, north)
+  })
+}
+
+fn Write.send(self, bank: FoodBank, pantry: Pantry, key: Str = "k") -> Reply {
+  warehouse = bank.warehouse.with_header("idempotency-key", key)
+  match self {
+    :new_lot => warehouse.post("/lots", lot_body("Rice", 2, 1000))
+    :new_claim => claim_cases(pantry.manager.with_header("idempotency-key", key), 1, 2)
+    :new_pickup => pick_up(warehouse, 1, 2)
+  }
+}
+
+fn Write.times_saved(self) -> Int {
+  match self {
+    :new_lot => test_db.rows("select id from lot where cases = 2").size
+    :new_claim => test_db.rows("select id from claim where cases = 2").size
+    :new_pickup => test_db.rows("select id from pickup where cases = 2").size
+  }
+}
+
+test "a retry gets the first reply, even after a restart and most of a day" {
+  write = each(Write.all)
+  with_room((bank, north) => {
+    first = write.send(bank, north)
+    kill()
+    move_clock(23h + 50m)
+    start([])
+
+    again = write.send(bank, north)
+    expect again.status() == 201 and again.body == first.body and write.times_saved() == 1
+    expect write.send(bank, north, key: "another").status() == 201 and write.times_saved() == 2
+  })
+}
+
+test "a retry that overtakes its first try is recorded once" {
+  write = each(Write.all)
+  with_room((bank, north) => {
+    ids = simulate(only: [], () => tasks.map_index(2, _ => write.send(bank, north).int_at("id")))
+    expect ids[0] == ids[1] and write.times_saved() == 1
+  })
+}
+
+test "whatever fails, a claim that's sent again with its key is made once" {
+  with_server(() => {
+    bank = FoodBank()
+    (north, lot) = (bank.add_pantry("North", share: 9000), bank.add_lot(5))
+    manager = north.manager.with_header("idempotency-key", "k")
+
+    _ = simulate(() => claim_cases(manager, lot, 2))
+    expect claim_cases(manager, lot, 2).status() == 201
+    expect bank.cases_left(lot) == 3 and north.remaining_grams() == 7000
+  })
+}
+
+test "whatever fails, a lot or a pickup that's sent again with its key is recorded once" {
+  write = each(Write.new_lot, :new_pickup)
+  with_room((bank, north) => {
+    _ = simulate(() => write.send(bank, north))
+    expect write.send(bank, north).status() == 201 and write.times_saved() == 1
+  })
+}
+
+// If this were refused, the warehouse would believe that the pantry doesn't have the food.
+test "a pickup that's retried after a recall is confirmed, and listed once" {
+  with_room((bank, north) => {
+    first = Write.new_pickup.send(bank, north)
+    expect recall(bank.coordinator, 1).status() == 200
+
+    again = Write.new_pickup.send(bank, north)
+    expect again.status() == 201 and again.body == first.body
+    expect bank.warehouse.get("/lots/1/recipients").int_at("recipients.0.collected_cases") == 2
+  })
+}
