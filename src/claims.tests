@@ -1,8 +1,8 @@
 import keys
 import server/scenarios { day, kill, move_clock, start }
 import ./scene {
-  FoodBank, add_manager, cancel, claim_cases, fake_keys, outcome, pick_up, recall, set_share,
-  with_server,
+  FoodBank, add_manager, cancel, claim_cases, fake_keys, listed, outcome, pick_up, recall,
+  set_share, with_server,
 }
 
 with scenarios
@@ -102,11 +102,40 @@ test "staff see every claim, and a manager only their own pantry's" {
     expect bank.coordinator.get("/claims?pantry_id={north.id}").int_at("items.0.id") == ours
 
     for manager in [north.manager, add_manager("deputy", north.id)] {
-      listed = manager.get("/claims?lot_id={lot}")
-      expect listed.int_at("items.size") == 1 and listed.int_at("items.0.id") == ours
+      own = manager.get("/claims?lot_id={lot}")
+      expect own.int_at("items.size") == 1 and own.int_at("items.0.id") == ours
       expect manager.get("/claims?pantry_id={south.id}").int_at("items.size") == 0
       expect manager.get("/claims/{theirs}").status() == 404
     }
+  })
+}
+
+test "each filter lists exactly the claims that it names, on every page" {
+  limit = each(2, 100)
+  with_server(() => {
+    bank = FoodBank()
+    pantries = ["North", "South", "East"].map(name => bank.add_pantry(name, share: 9000))
+    for _ in 0..3 {
+      lot = bank.add_lot(9)
+      for pantry in pantries { _ = pantry.reserve(lot, 1) }
+    }
+
+    // Lot 2 has claims 4 to 6, and pantry 2 has 2, 5 and 8, so each has others on both sides.
+    _ = pick_up(bank.warehouse, 4, 1)
+    _ = cancel(bank.warehouse, 8)
+    claims = "/claims?limit={limit}"
+    expect listed(bank.warehouse, claims) == [9, 8, 7, 6, 5, 4, 3, 2, 1]
+    expect listed(bank.warehouse, "{claims}&lot_id=2") == [6, 5, 4]
+    expect listed(bank.warehouse, "{claims}&pantry_id=2") == [8, 5, 2]
+    expect listed(bank.warehouse, "{claims}&waiting=true") == [9, 7, 6, 5, 3, 2, 1]
+    expect listed(bank.warehouse, "{claims}&lot_id=2&pantry_id=2") == [5]
+    expect listed(bank.warehouse, "{claims}&lot_id=2&waiting=true") == [6, 5]
+    expect listed(bank.warehouse, "{claims}&pantry_id=2&waiting=true") == [5, 2]
+    expect listed(bank.warehouse, "{claims}&lot_id=0").is_empty()
+
+    expect listed(pantries[1].manager, claims) == [8, 5, 2]
+    expect listed(pantries[1].manager, "{claims}&lot_id=2") == [5]
+    expect listed(pantries[1].manager, "{claims}&waiting=true") == [5, 2]
   })
 }
 

@@ -3,7 +3,8 @@
 import keys
 import server/scenarios { day, move_clock }
 import ./scene {
-  FoodBank, cancel, claim_cases, fake_keys, outcome, pick_up, recall, set_share, with_server,
+  FoodBank, Pantry, cancel, claim_cases, fake_keys, listed, outcome, pick_up, recall, set_share,
+  with_server,
 }
 
 with scenarios
@@ -91,6 +92,30 @@ fn compare_lot(model: Model, bank: FoodBank, lot: Index) {
     expect list.int_at("recipients.{at}.claimed_cases") == own.sum(entry => entry.cases)
     expect list.int_at("recipients.{at}.collected_cases") == own.sum(entry => entry.collected)
     expect list.int_at("recipients.{at}.waiting_cases") == own.sum(entry => entry.waiting())
+    expect list.int_at("recipients.{at}.canceled_cases") == own.sum(entry => entry.canceled)
+    expect list.int_at("recipients.{at}.collected_grams")
+      == own.sum(entry => entry.collected * case_grams[lot])
+  }
+}
+
+// Returns the ids of the claims that pass a test, newest first.
+fn Model.ids_where(self, wanted: fn(Entry) -> Bool) -> List<Int> {
+  List.filled_by(@entries.size, at => at + 1).filter(id => wanted(@entries[id - 1])).reversed()
+}
+
+fn compare_claims(model: Model, bank: FoodBank, pantries: [Pantry]) {
+  expect listed(bank.warehouse, "/claims?waiting=true")
+    == model.ids_where(entry => entry.waiting() > 0 and not model.recalled[entry.lot])
+
+  for index in 0..2 {
+    expect listed(bank.warehouse, "/claims?lot_id={index + 1}")
+      == model.ids_where(entry => entry.lot == index)
+    expect listed(pantries[index].manager, "/claims")
+      == model.ids_where(entry => entry.pantry == index)
+  }
+
+  for at, entry in model.entries {
+    expect listed(bank.warehouse, "/claims/{at + 1}/pickups", "cases").sum() == entry.collected
   }
 }
 
@@ -134,6 +159,8 @@ fn play(steps: [Step]) {
         expect pantries[index].share().int_at("used_grams") == model.used_grams(index)
       }
     }
+
+    compare_claims(model, bank, pantries)
   })
 }
 

@@ -1,6 +1,6 @@
 import keys
 import server/scenarios
-import ./scene { FoodBank, fake_keys, outcome, pick_up, recall, with_server }
+import ./scene { FoodBank, fake_keys, listed, outcome, pick_up, recall, with_server }
 
 with scenarios
 with Keys, keys.KeyChecks = fake_keys()
@@ -21,6 +21,21 @@ test "a claim is collected in several trips, up to its size" {
     pickups = north.manager.get("/claims/{id}/pickups")
     expect pickups.int_at("items.0.cases") == 3 and pickups.int_at("items.1.cases") == 2
     expect south.manager.get("/claims/{id}/pickups").status() == 404
+  })
+}
+
+test "a claim lists its own pickups, and no other's" {
+  with_server(() => {
+    bank = FoodBank()
+    (north, lot) = (bank.add_pantry("North", share: 9000), bank.add_lot(9))
+    claims = List.filled_by(3, _ => north.reserve(lot, 3))
+    for cases in [1, 2] {
+      for id in claims { _ = pick_up(bank.warehouse, id, cases) }
+    }
+
+    for client in [north.manager, bank.warehouse] {
+      expect listed(client, "/claims/2/pickups?limit=1") == [2, 5]
+    }
   })
 }
 

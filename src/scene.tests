@@ -111,3 +111,14 @@ pub fn outcome(reply: Reply) -> Text {
   expect reply.status() == 409
   reply.text_at("code")
 }
+
+// Returns one field of each item in a list, by following its pages to the end.
+pub fn listed(client: TestClient, path: Str, field: Str = "id") -> List<Int> {
+  var values = List<Int>(), target = copy path
+  loop {
+    page = json.parse(client.get(target).body)
+    for item in page.at("items").items() { values.push(item.at(field).int()) }
+    next = page.at("next").opt_text() else return values
+    target = "{path}{if path.has('?') { "&" } else { "?" }}after={next}"
+  }
+}
