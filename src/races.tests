@@ -3,7 +3,8 @@ import keys
 import tasks
 import server/scenarios
 import ./scene {
-  FoodBank, add_manager, cancel, claim_cases, fake_keys, outcome, pick_up, recall, with_server,
+  FoodBank, add_manager, cancel, claim_cases, fake_keys, outcome, pick_up, recall, set_share,
+  with_server,
 }
 
 with scenarios
@@ -36,6 +37,28 @@ test "two managers can't spend the same share on different lots" {
     })
 
     expect outcomes.sorted() == ["ok", "over_share"] and north.remaining_grams() == 1000
+  })
+}
+
+test "a claim that races the lowering of its share is saved before it, or refused" {
+  with_server(() => {
+    bank = FoodBank()
+    (north, lot) = (bank.add_pantry("North", share: 5000), bank.add_lot(5))
+
+    (claimed, used_once_lowered) = simulate(only: [], () => {
+      tasks.all(
+        () => outcome(claim_cases(north.manager, lot, 3)),
+        () => {
+          expect set_share(bank.coordinator, north.id, 2000).status() == 200
+          north.share().int_at("used_grams")
+        },
+      )
+    })
+
+    expect (claimed == "ok" and used_once_lowered == 3000)
+      or (claimed == "over_share" and used_once_lowered == 0)
+    expect north.share().int_at("used_grams") == used_once_lowered
+    expect north.share().int_at("weekly_grams") == 2000
   })
 }
 
@@ -88,6 +111,60 @@ test "cases that are being collected aren't also put back on offer" {
       2 => expect outcomes.0 == "ok" and outcomes.1 == "nothing_waiting"
       else => expect bank.cases_left(lot) == 5 and outcomes.0 == "over_claim" and outcomes.1 == "ok"
     }
+  })
+}
+
+test "two people who cancel a claim at once return its cases once" {
+  with_server(() => {
+    bank = FoodBank()
+    (north, lot) = (bank.add_pantry("North", share: 9000), bank.add_lot(9))
+    id = north.reserve(lot, 3)
+    _ = north.reserve(lot, 4)  // With these out, returning the three twice would still fit the lot.
+    clients = [north.manager, bank.warehouse]
+
+    outcomes = simulate(only: [], () => tasks.map_index(2, i => outcome(cancel(clients[i], id))))
+
+    expect outcomes.sorted() == ["nothing_waiting", "ok"]
+    expect bank.cases_left(lot) == 5 and north.remaining_grams() == 5000
+  })
+}
+
+test "a cancellation that races a recall is saved before it, or refused" {
+  with_server(() => {
+    bank = FoodBank()
+    (north, lot) = (bank.add_pantry("North", share: 9000), bank.add_lot(5))
+    id = north.reserve(lot, 3)
+
+    (canceled, list) = simulate(only: [], () => {
+      tasks.all(
+        () => outcome(cancel(north.manager, id)),
+        () => {
+          expect recall(bank.coordinator, lot).status() == 200
+          bank.coordinator.get("/lots/{lot}/recipients")
+        },
+      )
+    })
+
+    waiting = list.int_at("recipients.0.waiting_cases")
+    expect (canceled == "ok" and waiting == 0) or (canceled == "recalled" and waiting == 3)
+    expect bank.coordinator.get("/lots/{lot}/recipients").body == list.body
+  })
+}
+
+test "two recalls at once both succeed, and agree on which is on record" {
+  with_server(() => {
+    bank = FoodBank()
+    lot = bank.add_lot(5)
+
+    (first, second) = simulate(only: [], () => {
+      tasks.all(
+        () => recall(bank.warehouse, lot, reason: "Glass"),
+        () => recall(bank.coordinator, lot, reason: "Listeria"),
+      )
+    })
+
+    expect first.status() == 200 and first.body == second.body
+    expect bank.warehouse.get("/lots/{lot}").body == first.body
   })
 }
 
