@@ -8,8 +8,6 @@ pub data Stock is Row { case_grams: CaseGrams, cases_left: Size, is_recalled: Bo
 // A pantry's share, and the weight that counts against it this week.
 pub data Allowance { weekly_grams: ShareGrams, used_grams: Size }
 
-pub fn Allowance.no_share() -> Allowance { Allowance { weekly_grams: 0, used_grams: 0 } }
-
 // More may have been used than the share allows, if it was lowered during the week.
 pub fn Allowance.remaining_grams(self) -> Int {
   claim result >= 0

@@ -8,7 +8,7 @@ import server/http { Created }
 import server/row_ids { Id }
 import server/verbs { Verbs }
 import ./access { Claims, Manager, User }
-import ./allotment
+import ./allotment { Allowance }
 import ./fields { Cases, Paging }
 import ./ledger
 import ./weeks
@@ -73,21 +73,37 @@ fn make_claim(manager: Manager, edit tx: Tx, new: NewClaim) -> Created<Claim> {
   claim if fails {
     weeks.current failed
       or ledger.lock_share failed
+      or ledger.used_grams failed
       or ledger.lock_lot failed
       or ledger.add_claim failed
       or show_claim failed
       or any ledger.lock_lot(_, lot_id) returned stock {
-        lot_id == new.lot_id and any ledger.lock_share returned allowance {
-          stock.is_recalled
+        lot_id == new.lot_id
+          and (stock.is_recalled
             or new.cases > stock.cases_left
-            or allowance.used_grams + new.cases * stock.case_grams > allowance.weekly_grams
-        }
+            or (last ledger.lock_share returned weekly_grams
+              and last ledger.used_grams returned used_grams
+              and used_grams + new.cases * stock.case_grams > weekly_grams))
       }
   }
 
+  // What's been used is only added up once the share is locked.
+  claim before ledger.used_grams { ledger.lock_share returned _ }
+
   week = weeks.current(edit tx)
-  allowance = ledger.lock_share(edit tx, manager, week)
+  var allowance = Allowance {
+    weekly_grams: ledger.lock_share(edit tx, manager),
+    used_grams: ledger.used_grams(edit tx, manager.user, manager.pantry_id, week),
+  }
+
   stock = ledger.lock_lot(edit tx, new.lot_id)
+
+  // A cancellation may have freed some of the share during the wait for the lot. Only a refusal
+  // needs to look again, which keeps the lock on a popular lot short.
+  if allotment.claim_refusal(stock, allowance, new.cases) is some(:over_share(_)) {
+    allowance.used_grams = ledger.used_grams(edit tx, manager.user, manager.pantry_id, week)
+  }
+
   if allotment.claim_refusal(stock, allowance, new.cases) is some(refusal) { fail refusal.error() }
 
   id = ledger.add_claim(edit tx, manager, new.lot_id, week, new.cases)

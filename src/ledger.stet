@@ -7,7 +7,7 @@ import time { Date }
 import server/db { Tx }
 import server/row
 import ./access { Manager, Staff, User, Warehouse }
-import ./allotment { Allowance, Held, Stock }
+import ./allotment { Held, Stock }
 import ./fields { Cases, ShareGrams }
 
 pub fn lock_lot(edit tx: Tx, lot_id: Int) -> Stock {
@@ -42,23 +42,11 @@ pub fn lock_claim(edit tx: Tx, user: User, claim_id: Int) -> Held {
   Held { lot_id, waiting_cases, is_recalled: stock.is_recalled }
 }
 
-// Locks the share, so that a pantry's claims on different lots take turns.
-pub fn lock_share(edit tx: Tx, manager: Manager, week: Date) -> Allowance {
-  // What's been used is added up once the share has been read, for the same pantry and week.
-  claim before used_grams(_, _, pantry_id, summed_week) {
-    Tx.one<ShareGrams> returned _ and pantry_id == manager.pantry_id and summed_week == week
-  }
-
-  claim if succeeds {
-    result.weekly_grams == 0 or used_grams returned result.used_grams
-  }
-
-  weekly_grams = tx.one<ShareGrams>(
-    "select weekly_grams from {access.share_to_lock(manager)} for no key update"
-  ) else return Allowance.no_share()
-
-  // This has to be a later statement, to see the claims that were committed during the wait.
-  Allowance { weekly_grams, used_grams: used_grams(edit tx, manager.user, manager.pantry_id, week) }
+// Locks the share, so that a pantry's claims on different lots take turns, and returns its size.
+// What's been used has to be read in a later statement, to see what was claimed during the wait.
+pub fn lock_share(edit tx: Tx, manager: Manager) -> ShareGrams {
+  tx.one<ShareGrams>("select weekly_grams from {access.share_to_lock(manager)} for no key update")
+    else 0
 }
 
 // Returns the weight that counts against a pantry's share. Canceled and recalled cases don't.

@@ -47,10 +47,14 @@ claim before ledger.add_claim(_, manager, lot_id, week, cases) inside db.change 
     locked_id == lot_id
       and not stock.is_recalled
       and cases <= stock.cases_left
-      and any ledger.lock_share(_, holder, locked_week) returned allowance {
+      and any ledger.lock_share(_, holder) returned weekly_grams {
         holder.pantry_id == manager.pantry_id
-          and locked_week == week
-          and allowance.used_grams + cases * stock.case_grams <= allowance.weekly_grams
+          and any ledger.used_grams(_, user, pantry_id, summed_week) returned used_grams {
+            user.account == manager.user.account
+              and pantry_id == manager.pantry_id
+              and summed_week == week
+              and used_grams + cases * stock.case_grams <= weekly_grams
+          }
       }
   }
 }
@@ -61,7 +65,7 @@ claim before ledger.add_claim(_, _, _, week, _) inside db.change {
 }
 
 // Locks are always taken in one order, so two claims can't wait for each other.
-claim before ledger.lock_share(_, _, _) inside claims.make_claim { not ledger.lock_lot called }
+claim before ledger.lock_share inside claims.make_claim { not ledger.lock_lot called }
 
 // No route saves a pickup unless it has locked the claim's lot in the same transaction, and found
 // that it isn't recalled and that the claim has that many cases waiting.

@@ -1,10 +1,11 @@
 // Runs generated steps on the server and on a plain model, and compares them after each. The model
 // is written from the rules, and shares no code with the server.
 import keys
+import tasks
 import server/scenarios { day, move_clock }
 import ./scene {
-  FoodBank, Pantry, cancel, claim_cases, fake_keys, listed, outcome, pick_up, recall, set_share,
-  with_server,
+  FoodBank, Pantry, cancel, claim_cases, fake_keys, listed, outcome, pick_up, queue_for_lot, recall,
+  set_share, with_server,
 }
 
 with scenarios
@@ -80,6 +81,45 @@ fn Model.give_up(edit self, at: Int) -> Text {
   "ok"
 }
 
+// Returns the place of a recent claim, or none if there aren't that many.
+fn Model.find(self, which: Recent) -> Size? { Size.of(@entries.size - 1 - which) }
+
+// Returns the step's outcome. `seen` is the model that it was chosen from, and numbers its claims.
+fn Model.apply(edit self, step: Step, seen: Model) -> Text {
+  match step {
+    :reserve(pantry, lot, cases) => return @reserve(pantry, lot, cases)
+    :collect(which, cases) => return @collect(seen.find(which) else return "skipped", cases)
+    :give_up(which) => return @give_up(seen.find(which) else return "skipped")
+    :change_share(pantry, kilograms) => @shares[pantry] = kilograms * 1000
+    :recall_lot(lot) => @recalled[lot] = true
+    :next_week => @week += 1
+  }
+
+  "ok"
+}
+
+// Takes the step on the server. Rows are numbered from 1, so each id is one more than its place in
+// the model.
+fn send(step: Step, seen: Model, bank: FoodBank, pantries: [Pantry]) -> Text {
+  outcome(match step {
+    :reserve(pantry, lot, cases) => claim_cases(pantries[pantry].manager, lot + 1, cases)
+    :collect(which, cases) => {
+      at = seen.find(which) else return "skipped"
+      pick_up(bank.warehouse, at + 1, cases)
+    }
+    :give_up(which) => {
+      at = seen.find(which) else return "skipped"
+      cancel(pantries[seen.entries[at].pantry].manager, at + 1)
+    }
+    :change_share(pantry, kilograms) => set_share(bank.coordinator, pantry + 1, kilograms * 1000)
+    :recall_lot(lot) => recall(bank.warehouse, lot + 1)
+    :next_week => {
+      move_clock(day * 7)
+      return "ok"
+    }
+  })
+}
+
 fn compare_lot(model: Model, bank: FoodBank, lot: Index) {
   list = bank.warehouse.get("/lots/{lot + 1}/recipients")
   expect list.int_at("lot.cases_left") == model.cases_left(lot)
@@ -119,8 +159,17 @@ fn compare_claims(model: Model, bank: FoodBank, pantries: [Pantry]) {
   }
 }
 
-// Rows are numbered from 1, so each id is one more than its place in the model.
-fn play(steps: [Step]) {
+fn compare_totals(model: Model, bank: FoodBank, pantries: [Pantry]) {
+  for index in 0..2 {
+    compare_lot(model, bank, index)
+    share = pantries[index].share()
+    expect share.int_at("used_grams") == model.used_grams(index)
+    expect share.int_at("weekly_grams") == model.shares[index]
+  }
+}
+
+// Takes the steps one at a time, and passes on where they lead.
+fn play(steps: [Step], finish: fn(Model, FoodBank, [Pantry])) {
   with_server(() => {
     bank = FoodBank()
     pantries = ["North", "South"].map(name => bank.add_pantry(name, share: first_share))
@@ -128,39 +177,11 @@ fn play(steps: [Step]) {
 
     var model = Model {}
     for step in steps {
-      match step {
-        :reserve(pantry, lot, cases) => {
-          reply = claim_cases(pantries[pantry].manager, lot + 1, cases)
-          expect outcome(reply) == model.reserve(pantry, lot, cases)
-        }
-        :collect(which, cases) => if Size.of(model.entries.size - 1 - which) is some(at) {
-          expect outcome(pick_up(bank.warehouse, at + 1, cases)) == model.collect(at, cases)
-        }
-        :give_up(which) => if Size.of(model.entries.size - 1 - which) is some(at) {
-          reply = cancel(pantries[model.entries[at].pantry].manager, at + 1)
-          expect outcome(reply) == model.give_up(at)
-        }
-        :change_share(pantry, kilograms) => {
-          expect set_share(bank.coordinator, pantry + 1, kilograms * 1000).status() == 200
-          model.shares[pantry] = kilograms * 1000
-        }
-        :recall_lot(lot) => {
-          expect recall(bank.warehouse, lot + 1).status() == 200
-          model.recalled[lot] = true
-        }
-        :next_week => {
-          move_clock(day * 7)
-          model.week += 1
-        }
-      }
-
-      for index in 0..2 {
-        compare_lot(model, bank, index)
-        expect pantries[index].share().int_at("used_grams") == model.used_grams(index)
-      }
+      expect send(step, model, bank, pantries) == model.apply(step, model)
+      compare_totals(model, bank, pantries)
     }
 
-    compare_claims(model, bank, pantries)
+    finish(model, bank, pantries)
   })
 }
 
@@ -168,5 +189,49 @@ fn play(steps: [Step]) {
 test "the server agrees with a plain model" (first: Few, second: Few, steps: Steps) {
   set_time_limit(5m)
   opening: List<Step> = [:reserve(0, 0, first), :reserve(1, 0, second), :reserve(0, 1, 1)]
-  play(opening + steps)
+  play(opening + steps, compare_claims)
+}
+
+// North has claimed three of the first lot's six cases, with half of its share. Each of these can
+// change what another of them is answered.
+const rivals: List<Step> = [
+  :reserve(0, 0, 2),
+  :reserve(0, 0, 4),
+  :reserve(0, 1, 2),
+  :reserve(1, 0, 2),
+  :collect(0, 2),
+  :give_up(0),
+  :change_share(0, 4),
+  :recall_lot(0),
+]
+
+// Returns the model after two steps, if taking them in this order gives these outcomes.
+fn explain(seen: Model, steps: [Step], outcomes: [Text]) -> Model? {
+  var model = copy seen
+  for at, step in steps {
+    if model.apply(step, seen) != outcomes[at] { return none }
+  }
+
+  model
+}
+
+// `overlap` is given a way to take either step, and returns their outcomes.
+fn race(steps: [Step], overlap: fn(concurrent fn(Int) -> Text) -> List<Text>) {
+  play([:reserve(0, 0, 3)], (seen, bank, pantries) => {
+    outcomes = overlap(at => send(steps[at], seen, bank, pantries))
+    model = explain(seen, steps, outcomes) else explain(seen, steps.reversed(), outcomes.reversed())
+    compare_totals(model else panic("neither order gives these outcomes"), bank, pantries)
+  })
+}
+
+test "any two steps at once end as if one had come first" {
+  set_time_limit(5m)
+  first = each(0..rivals.size)
+  steps = [rivals[first], rivals[each(first..rivals.size)]]
+  race(steps, take_step => simulate(only: [], () => tasks.map_index(2, at => take_step(at))))
+}
+
+test "any two steps that find the lot locked end as if one had come first" {
+  set_time_limit(5m)
+  race([each(rivals), each(rivals)], take_step => queue_for_lot(1, at => take_step(at)))
 }

@@ -3,8 +3,8 @@ import keys
 import tasks
 import server/scenarios
 import ./scene {
-  FoodBank, add_manager, cancel, claim_cases, fake_keys, outcome, pick_up, recall, set_share,
-  with_server,
+  FoodBank, add_manager, cancel, claim_cases, fake_keys, outcome, pick_up, queue_for_lot, recall,
+  set_share, with_server,
 }
 
 with scenarios
@@ -59,6 +59,24 @@ test "a claim that races the lowering of its share is saved before it, or refuse
       or (claimed == "over_share" and used_once_lowered == 0)
     expect north.share().int_at("used_grams") == used_once_lowered
     expect north.share().int_at("weekly_grams") == 2000
+  })
+}
+
+// The claim adds up its share before the cancellation commits, and reads the lot afterward.
+test "a claim that waits behind a cancellation gets the share that it freed" {
+  with_server(() => {
+    bank = FoodBank()
+    (north, lot) = (bank.add_pantry("North", share: 6000), bank.add_lot(6))
+    id = north.reserve(lot, 3)
+
+    outcomes = queue_for_lot(
+      lot,
+      place => outcome(
+        if place == 0 { cancel(north.manager, id) } else { claim_cases(north.manager, lot, 4) }
+      ),
+    )
+
+    expect outcomes == ["ok", "ok"] and north.remaining_grams() == 2000
   })
 }
 

@@ -2,8 +2,9 @@
 // and a clock that starts on Monday 2027-03-01, just after 09:00 UTC.
 import json
 import keys { FakeKeys }
+import tasks
 import server/db { Schema }
-import server/scenarios { Reply, TestClient, as_user }
+import server/scenarios { Reply, TestClient, as_user, wait }
 import server/test_db
 import ./database
 import ./main
@@ -120,5 +121,30 @@ pub fn listed(client: TestClient, path: Str, field: Str = "id") -> List<Int> {
     for item in page.at("items").items() { values.push(item.at(field).int()) }
     next = page.at("next").opt_text() else return values
     target = "{path}{if path.has('?') { "&" } else { "?" }}after={next}"
+  }
+}
+
+// Locks a lot while `act(0)` and then `act(1)` start, so that each has read all that it can before
+// either may change the lot. Few simulated orders get there.
+pub fn queue_for_lot(lot_id: Int, act: concurrent fn(Int) -> Text) -> List<Text> {
+  (_, outcomes) = tasks.all(
+    () => hold_lot(lot_id, until: Clock.now() + 300ms),
+    () => tasks.map_index(2, place => {
+      wait(100ms * (place + 1))
+      act(place)
+    }),
+  )
+
+  outcomes
+}
+
+fn hold_lot(id: Int, until: Moment) {
+  with db.Pool = db.new_pool(), db.Db = test_db.of_scene() {
+    // A transaction can't sleep, but each of its statements takes a little simulated time.
+    db.transaction(
+      tx => while Clock.now() < until {
+        _ = tx.execute_one<Int>(db.unchecked("select id from lot where id = {id} for update"))
+      }
+    )
   }
 }
