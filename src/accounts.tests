@@ -40,6 +40,14 @@ test "a token stops working when it's replaced or revoked" {
   })
 }
 
+test "revoking a token leaves everyone else signed in" {
+  with_server(() => {
+    clients = ["ann", "bo", "cy"].map(name => add_staff(name, "warehouse"))
+    expect admin().delete("/accounts/3/token").status() == 204
+    expect clients.map(client => client.get("/me").status()) == [200, 401, 200]
+  })
+}
+
 test "ADMIN_TOKEN is the only way to be the admin" {
   with_server(() => {
     expect admin().post("/accounts", `{"name":"eve","role":"admin"}`).status() == 400

@@ -161,6 +161,7 @@ test "canceling returns only the uncollected cases to the stock and the share" {
 
     canceled = cancel(north.manager, id)
     expect canceled.int_at("canceled_cases") == 3 and canceled.int_at("collected_cases") == 2
+    expect canceled.int_at("cases") == 5 and canceled.int_at("grams") == 5000
     expect bank.cases_left(lot) == 7 and north.remaining_grams() == 3000
     expect outcome(cancel(north.manager, id)) == "nothing_waiting"
     expect outcome(pick_up(bank.warehouse, id, 1)) == "over_claim"

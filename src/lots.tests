@@ -1,6 +1,6 @@
 import keys
 import server/scenarios
-import ./scene { FoodBank, fake_keys, lot_body, with_server }
+import ./scene { FoodBank, fake_keys, listed, lot_body, with_server }
 
 with scenarios
 with Keys, keys.KeyChecks = fake_keys()
@@ -27,6 +27,19 @@ test "a lot's numbers have to be in range" {
     }
 
     expect bank.warehouse.post("/lots", lot_body("Rice", 1_000_000, 10_000_000)).status() == 201
+  })
+}
+
+test "a lot is on offer until its last case is claimed" {
+  with_server(() => {
+    bank = FoodBank()
+    (north, lot) = (bank.add_pantry("North", share: 9000), bank.add_lot(2))
+    for _ in 0..2 {
+      expect listed(north.manager, "/lots?available=true") == [lot]
+      _ = north.reserve(lot, 1)
+    }
+
+    expect listed(north.manager, "/lots?available=true").is_empty()
   })
 }
 

@@ -82,6 +82,26 @@ test "the list has each pantry that claimed the lot, with those that hold the mo
   })
 }
 
+test "a pantry's claims from different weeks add up, even if they're alike" {
+  with_server(() => {
+    bank = FoodBank()
+    (north, lot) = (bank.add_pantry("North", share: 9000), bank.add_lot(20, case_grams: 500))
+    for _ in 0..2 {
+      id = north.reserve(lot, 3)
+      _ = pick_up(bank.warehouse, id, 2)
+      _ = cancel(north.manager, id)
+      _ = north.reserve(lot, 4)
+      move_clock(day * 7)
+    }
+
+    list = json.decode<RecallList>(bank.warehouse.get("/lots/{lot}/recipients").body)
+    expect list.recipients is [only]
+      and (only.claimed_cases, only.collected_cases, only.waiting_cases, only.canceled_cases)
+        == (14, 4, 8, 2)
+      and only.collected_grams == 2000
+  })
+}
+
 test "ten years on, the list still has a pantry that has left, with its latest number" {
   with_server(() => {
     bank = FoodBank()
@@ -98,6 +118,8 @@ test "ten years on, the list still has a pantry that has left, with its latest n
 
     expect recall(bank.warehouse, lot).text_at("recalled_at").starts_with("2037")
     list = bank.warehouse.get("/lots/{lot}/recipients")
+    expect list.text_at("recipients.0.name") == "Northside"
+    expect list.text_at("recipients.0.contact_name") == "Northside's cook"
     expect list.text_at("recipients.0.phone") == "555-0199"
     expect list.int_at("recipients.0.collected_cases") == 5
   })

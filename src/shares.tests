@@ -1,6 +1,6 @@
 import keys
 import server/scenarios { day, kill, move_clock, start }
-import ./scene { FoodBank, fake_keys, set_share, with_server }
+import ./scene { FoodBank, claim_cases, fake_keys, outcome, set_share, with_server }
 
 with scenarios
 with Keys, keys.KeyChecks = fake_keys()
@@ -37,5 +37,39 @@ test "a share stands from week to week, and TIME_ZONE says when a week begins" {
     kill()
     start(["TIME_ZONE=America/Chicago"])
     expect north.share().text_at("week") == "2027-03-01"
+  })
+}
+
+test "each pantry spends its own share, and staff see each one's" {
+  with_server(() => {
+    bank = FoodBank()
+    lot = bank.add_lot(50)
+    sizes = [2, 5, 3, 4]  // in cases
+    pantries = sizes.map(cases => bank.add_pantry("Takes {cases}", share: cases * 1000 + 500))
+    for at, pantry in pantries {
+      expect outcome(claim_cases(pantry.manager, lot, sizes[at] + 1)) == "over_share"
+      expect outcome(claim_cases(pantry.manager, lot, sizes[at])) == "ok"
+    }
+
+    for at, pantry in pantries {
+      share = bank.coordinator.get("/pantries/{pantry.id}/share")
+      expect share.int_at("used_grams") == sizes[at] * 1000
+      expect share.int_at("remaining_grams") == 500 and share.body == pantry.share().body
+    }
+  })
+}
+
+test "a claim doesn't count against an earlier week" {
+  with_server(() => {
+    bank = FoodBank()
+    north = bank.add_pantry("North", share: 5000)
+    move_clock(day * 6 + 16h)  // It's Monday in UTC, and still Sunday in Chicago.
+    _ = north.reserve(bank.add_lot(5), 2)
+
+    kill()
+    start(["TIME_ZONE=America/Chicago"])
+    expect north.remaining_grams() == 5000
+    move_clock(6h)
+    expect north.remaining_grams() == 3000
   })
 }
