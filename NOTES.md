@@ -19,6 +19,9 @@ The brief doesn't settle these. Each says what the service does until the owner 
 5. **A pantry never collects more than it claimed,** and food that it has collected can't be
    canceled off the record.
 6. **A manager sees and changes only their own pantry's claims,** and nobody does another role's job.
+7. **A lot stays as it was recorded.** Its product, source, case weight and number of cases never
+   change.
+8. **A lot, a claim or a pickup that's retried with its key within a day is recorded once.**
 
 ## Other rules
 - Recalling a lot again succeeds, and keeps the first recall's time and reason.
@@ -31,6 +34,10 @@ The brief doesn't settle these. Each says what the service does until the owner 
 - A claim counts against the week in which it was made, whenever it's collected. It never expires.
 - The recall list includes a pantry that canceled all that it claimed. Those that collected the most
   come first, and each has its contact as it is now.
+- The recall list is never sent in part. If it disagreed with the lot's claims, the request would fail.
+- A retry gets its first reply, even if the lot has been recalled since.
+- Ids count up across all pantries, so a manager can tell how many claims and pickups others have
+  made, but not whose they are.
 - Pantries and accounts are never deleted. To retire a pantry, set its share to zero and revoke its
   managers' tokens. An account's role and pantry don't change, so add another account for that.
 - Two pantries can't have exactly the same name. A phone number may have any form that has a digit.

@@ -81,15 +81,35 @@ reaches only their own pantry and its claims, and gets 404 for another's.
 **Proved,** of the numbers that the server has read from the database:
 - A claim is allowed exactly when the lot isn't recalled, and it fits both the cases left and the
   share left. A pickup is allowed exactly when the lot isn't recalled and that many cases are waiting.
-- No route saves a claim, a pickup or a cancellation unless it has called for the locks in the same
-  transaction, and what it read under them allows that.
+- No route saves a claim, a pickup, a cancellation or a recall unless it has called for the locks in
+  the same transaction, and what it read after that allows it. One reading allows only one of them.
+- Each of those four routes acts on the lot or claim that it was given, for the cases asked for. It
+  succeeds only once it has, or if it's recalling a lot again. Given a valid request from the right
+  role, it refuses only what doesn't fit or is recalled, unless a lookup or a write fails.
+- A caller passes as a manager, the warehouse, a coordinator, the admin or staff only if their
+  account has such a role, and a manager only for their account's pantry.
 
-The SQL that takes those locks, reads those numbers and saves the rows is only tested.
+The proofs stop at the SQL. They know which functions were called, and not what a statement locks,
+reads or saves. Nor do they cover signing in, reading a request or writing a reply.
 
-**Checked by the database at every commit,** whichever route made the change: a lot isn't overclaimed, a new
-claim fits its week's share, pickups don't exceed their claim, a recalled lot and its claims don't
-change, and no lot, claim or pickup is deleted or moved to another pantry.
+**Checked by the server on every call:** the recall list has every pantry that a second query finds
+among the lot's claims, and accounts for every case that's no longer on offer. It's proved that no
+list is sent which fails that check. The request would get a 500 instead.
 
-**Only tested:** the recall list, which week it is, which roles and rows each route allows, and
-retries. The tests include simulated races and crashes, a comparison with a plain model, and a crowd
-using two real copies of the server at once (test/rush.py).
+**Checked by the database at every commit,** whichever route or program made the change:
+- A lot isn't overclaimed, and pickups don't exceed their claim.
+- A new claim fits its week's share. That week begins on a Monday, and includes the claim's date, give
+  or take a day for the time zone.
+- A recalled lot and its claims don't change, and it gets no new claim or pickup.
+- A lot's product, source, case weight and number of cases never change.
+- No lot, claim or pickup is deleted or moved to another pantry.
+
+**Only tested:**
+- The SQL, including each pantry's amounts and contact on the recall list, and the lists' filters.
+- Which week it is, and that a retry is recorded once, even after a crash.
+- Which roles and rows each route allows, and that a manager's replies don't depend on another
+  pantry's share, contact or pickups, or on whose a claim is. The cases left in a lot, and
+  gaps in ids, do show that others have claimed or collected something.
+- That requests which overlap end as if one had come first. Each pair of claims, pickups,
+  cancellations, share changes and recalls is raced and compared with a plain model, and a crowd uses
+  two real copies of the server at once (test/rush.py).
