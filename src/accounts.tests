@@ -1,7 +1,7 @@
 import keys
 import tasks
 import server/scenarios { anonymous, wait }
-import ./scene { FoodBank, add_staff, admin, fake_keys, lot_body, with_server, with_token }
+import ./scene { FoodBank, add_staff, admin, fake_keys, lot_body, recall, with_server, with_token }
 
 with scenarios
 with Keys, keys.KeyChecks = fake_keys()
@@ -87,5 +87,21 @@ test "a request whose token is revoked while its body arrives isn't saved" {
     )
 
     expect slow.status() == status and admin().get("/lots").int_at("items.size") == 0
+  })
+}
+
+test "a token that's replaced while its request's body arrives can't recall a lot" {
+  with_server(() => {
+    bank = FoodBank()
+    lot = bank.add_lot(5)
+    (slow, _) = tasks.all(
+      () => recall(bank.warehouse.with_slow_body(1s), lot),
+      () => {
+        wait(500ms)
+        admin().post("/accounts/3/token", "")
+      },
+    )
+
+    expect slow.status() == 401 and admin().get("/lots?available=true").int_at("items.size") == 1
   })
 }
