@@ -1,6 +1,8 @@
-// README.md's table of who may use each route, tried as every role.
+// README.md's table of who may use each route, tried as every role, and as each loses its token.
 import keys
-import server/scenarios { TestClient, anonymous }
+import tasks
+import server/scenarios { TestClient, anonymous, wait }
+import server/test_db
 import ./access { Role }
 import ./scene { FoodBank, add_staff, admin, fake_keys, lot_body, pantry_body, with_server }
 
@@ -47,20 +49,25 @@ fn Job.new(route: Str, roles: List<Role>, body: Str = "") -> Job {
 
 fn Job.status_for(self, client: TestClient) -> Int { client.call(@method, @path, @body).status() }
 
-test "each role can do its own job, and no other" {
-  role = each(Role.all)
+// Sets up what the jobs need, and passes on a client who has the role.
+fn as_role(role: Role, scene: fn(TestClient)) {
   with_server(() => {
     bank = FoodBank()
     north = bank.add_pantry("North", share: 9000)
     _ = add_staff("spare", "warehouse")
     _ = north.reserve(bank.add_lot(5), 2)
-    client = match role {
+    scene(match role {
       :manager => north.manager
       :warehouse => bank.warehouse
       :coordinator => bank.coordinator
       :admin => admin()
-    }
+    })
+  })
+}
 
+test "each role can do its own job, and no other" {
+  role = each(Role.all)
+  as_role(role, client => {
     for job in jobs() {
       expect job.status_for(anonymous()) == 401
       if job.roles.has(role) {
@@ -69,5 +76,47 @@ test "each role can do its own job, and no other" {
         expect job.status_for(client) == 403
       }
     }
+  })
+}
+
+// The admin's request that ends a token.
+data Ending { method: Text, account_id: Int }
+
+fn Ending.send(self) {
+  expect admin().call(@method, "/accounts/{@account_id}/token", "").status() is 201 | 204
+}
+
+// Runs a scene for each write that a stored token allows, and each way for that token to end.
+fn with_each_write_and_ending(scene: fn(TestClient, Job, Ending)) {
+  role = each(Role.manager, :warehouse, :coordinator)
+  job = each(jobs().filter(job => job.method != "GET" and job.roles.has(role)))
+  method = each("POST", "DELETE")
+  as_role(role, client => {
+    scene(client, job, Ending { method, account_id: client.get("/me").int_at("id") })
+  })
+}
+
+fn saved_rows() -> List<List<Text?>> {
+  test_db.rows("""
+    select pantry::text from pantry union select share::text from share
+    union select lot::text from lot union select claim::text from claim
+    union select pickup::text from pickup order by 1
+    """)
+}
+
+test "no write is saved if its token ends while its body arrives" {
+  set_time_limit(5m)
+  with_each_write_and_ending((client, job, ending) => {
+    rows_before = saved_rows()
+    with_body = Job { ..job, body: if job.body.is_empty() { `{}` } else { job.body } }
+    (status, _) = tasks.all(
+      () => with_body.status_for(client.with_slow_body(1s)),
+      () => {
+        wait(500ms)
+        ending.send()
+      },
+    )
+
+    expect status == 401 and saved_rows() == rows_before
   })
 }
