@@ -21,40 +21,52 @@ pub Role is Row
 // A manager has a pantry. Everyone else is the food bank's staff, and has none.
 pub data Account is Json, Row { id: Id<Accounts>, name: Text, role: Role, pantry_id: Int? }
 
+// What a request signed in with. The admin's token is a setting, so it has no stored hash.
+pub type Credential { account_id: Int, token_hash: List<u8>? }
+  // A revoked account has no hash either, so any other credential without one would match it.
+  claim @token_hash is not none or @account_id == admin_id
+
+// The library files idempotency keys under this, so a retry with a new token is still a retry.
+fn Credential.owner(self) -> Text { "{@account_id}" }
+
 // The first migration adds this account.
-const admin_id: Str = "1"
+const admin_id = 1
 
 // The roles are separate jobs and not ranks, so each caller's `admit` reads the account's role.
 const no_rank = 0
 
 data TokenOwner is Row { id: Int }
 
-// The admin's token is a setting. Every other is stored, as its hash.
-pub fn sign_in(request: http.SignInRequest, admin_token: keys.Key) -> auth.SignIn<Text> {
+pub fn sign_in(request: http.SignInRequest, admin_token: keys.Key) -> auth.SignIn<Credential> {
   proof = auth.verify_key("ADMIN_TOKEN", request.bearer(), admin_token) catch e {
     return auth.key_unavailable(e)
   }
 
   if proof is not none {
-    return auth.by_proof_lookup(proof, _ => :found(copy admin_id, no_rank))
+    return auth.by_proof_lookup_with_id(
+      proof,
+      _ => :found(Credential { account_id: admin_id, token_hash: none }, no_rank),
+      Credential.owner,
+    )
   }
 
-  auth.by_hash(request.bearer(), hash => {
-    owner = Accounts.whole().find_by_token<TokenOwner>("token_hash", hash) else return :unknown
-    :found("{owner.id}", no_rank)
-  })
+  auth.by_hash_with_id(request.bearer(), find_token, Credential.owner)
+}
+
+fn find_token(take hash: [u8; 32]) -> auth.LookupResult<Credential> {
+  owner = Accounts.whole().find_by_token<TokenOwner>("token_hash", hash) else return :unknown
+  :found(Credential { account_id: owner.id, token_hash: copy hash[..] }, no_rank)
 }
 
 // ## Callers
 
-fn account_with_role(edit tx: Tx, by: SignedIn<Text>, allowed: [Role]) -> Account {
+fn account_with_role(edit tx: Tx, by: SignedIn<Credential>, allowed: [Role]) -> Account {
   claim if succeeds { allowed.has(result.role) }
 
-  id = by.id.to_int() else panic("sign_in only returns numbers")
-
-  // The token may have been revoked since sign-in, while the request's body was arriving.
-  active = Accounts.rows().where("role = 'admin' or token_hash is not null")
-  account = tx.find<Account>(active, id) else fail error.new(401, code: "token_revoked")
+  // The token may have ended since sign-in, while the request's body was arriving.
+  with_token = Accounts.rows().where("token_hash is not distinct from {by.id.token_hash}")
+  account =
+    tx.find<Account>(with_token, by.id.account_id) else fail error.new(401, code: "token_revoked")
   if not allowed.has(account.role) { fail error.forbidden("Your role may not do that.") }
   account
 }
@@ -62,18 +74,18 @@ fn account_with_role(edit tx: Tx, by: SignedIn<Text>, allowed: [Role]) -> Accoun
 // Anyone who has a token.
 pub check User { pub account: Account }
 
-pub User is verbs.Caller<Text> {
+pub User is verbs.Caller<Credential> {
   checks = ["account"]
-  fn admit(take by: SignedIn<Text>, _given: (), edit tx: Tx) -> User {
+  fn admit(take by: SignedIn<Credential>, _given: (), edit tx: Tx) -> User {
     User { account: account_with_role(edit tx, by, Role.all) }
   }
 }
 
 pub check Manager { pub user: User, pub pantry_id: Int }
 
-pub Manager is verbs.Caller<Text> {
+pub Manager is verbs.Caller<Credential> {
   checks = ["manager"]
-  fn admit(take by: SignedIn<Text>, _given: (), edit tx: Tx) -> Manager {
+  fn admit(take by: SignedIn<Credential>, _given: (), edit tx: Tx) -> Manager {
     claim if succeeds {
       result.user.account.role == :manager and result.user.account.pantry_id == result.pantry_id
     }
@@ -87,9 +99,9 @@ pub Manager is verbs.Caller<Text> {
 // Anyone who works for the food bank, and not for a pantry.
 pub check Staff { pub user: User }
 
-pub Staff is verbs.Caller<Text> {
+pub Staff is verbs.Caller<Credential> {
   checks = ["staff"]
-  fn admit(take by: SignedIn<Text>, _given: (), edit tx: Tx) -> Staff {
+  fn admit(take by: SignedIn<Credential>, _given: (), edit tx: Tx) -> Staff {
     claim if succeeds { result.user.account.role != :manager }
 
     account = account_with_role(edit tx, by, [:warehouse, :coordinator, :admin])
@@ -99,9 +111,9 @@ pub Staff is verbs.Caller<Text> {
 
 pub check Warehouse { pub user: User }
 
-pub Warehouse is verbs.Caller<Text> {
+pub Warehouse is verbs.Caller<Credential> {
   checks = ["warehouse"]
-  fn admit(take by: SignedIn<Text>, _given: (), edit tx: Tx) -> Warehouse {
+  fn admit(take by: SignedIn<Credential>, _given: (), edit tx: Tx) -> Warehouse {
     claim if succeeds { result.user.account.role == :warehouse }
 
     Warehouse { user: User { account: account_with_role(edit tx, by, [:warehouse]) } }
@@ -110,9 +122,9 @@ pub Warehouse is verbs.Caller<Text> {
 
 pub check Coordinator {}
 
-pub Coordinator is verbs.Caller<Text> {
+pub Coordinator is verbs.Caller<Credential> {
   checks = ["coordinator"]
-  fn admit(take by: SignedIn<Text>, _given: (), edit tx: Tx) -> Coordinator {
+  fn admit(take by: SignedIn<Credential>, _given: (), edit tx: Tx) -> Coordinator {
     claim if succeeds {
       any account_with_role returned account { account.role == :coordinator }
     }
@@ -125,9 +137,9 @@ pub Coordinator is verbs.Caller<Text> {
 // Whoever holds ADMIN_TOKEN.
 pub check Admin {}
 
-pub Admin is verbs.Caller<Text> {
+pub Admin is verbs.Caller<Credential> {
   checks = ["admin"]
-  fn admit(take by: SignedIn<Text>, _given: (), edit tx: Tx) -> Admin {
+  fn admit(take by: SignedIn<Credential>, _given: (), edit tx: Tx) -> Admin {
     claim if succeeds {
       any account_with_role returned account { account.role == :admin }
     }

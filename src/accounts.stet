@@ -9,7 +9,7 @@ import server/verbs { Verbs }
 import ./access { Account, Admin, Role, User }
 import ./fields { Name, Paging }
 
-pub fn add_routes(edit router: http.Router<Text>) {
+pub fn add_routes(edit router: http.Router<access.Credential>) {
   router.query("GET /me", show_own_account)
   router.query("GET /accounts", list_accounts)
   router.change("POST /accounts", add_account)

@@ -13,7 +13,7 @@ import ./fields { Cases, Paging }
 import ./ledger
 import ./weeks
 
-pub fn add_routes(edit router: http.Router<Text>) {
+pub fn add_routes(edit router: http.Router<access.Credential>) {
   router.query("GET /claims", list_claims)
   router.query("GET /claims/:id", show_claim)
   router.change("POST /claims", make_claim)

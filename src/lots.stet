@@ -10,7 +10,7 @@ import server/verbs { Verbs }
 import ./access { Lots, User, Warehouse }
 import ./fields { CaseGrams, Cases, Name, Paging }
 
-pub fn add_routes(edit router: http.Router<Text>) {
+pub fn add_routes(edit router: http.Router<access.Credential>) {
   router.query("GET /lots", list_lots)
   router.query("GET /lots/:id", show_lot)
   router.change("POST /lots", record_lot)

@@ -103,7 +103,7 @@ claim before ledger.add_pickup inside pickups.record_pickup { reading_is_unspent
 claim before ledger.cancel inside claims.cancel_claim { reading_is_unspent() }
 claim before ledger.recall inside recalls.recall_lot { reading_is_unspent() }
 
-fn add_routes(edit router: http.Router<Text>) {
+fn add_routes(edit router: http.Router<access.Credential>) {
   accounts.add_routes(edit router)
   pantries.add_routes(edit router)
   lots.add_routes(edit router)

@@ -11,7 +11,7 @@ import server/verbs { Verbs }
 import ./access { Coordinator, Pantries, User }
 import ./fields { Name, Paging }
 
-pub fn add_routes(edit router: http.Router<Text>) {
+pub fn add_routes(edit router: http.Router<access.Credential>) {
   router.query("GET /pantries", list_pantries)
   router.query("GET /pantries/:id", show_pantry)
   router.change("POST /pantries", add_pantry)

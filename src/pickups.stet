@@ -11,7 +11,7 @@ import ./allotment
 import ./fields { Cases, Paging }
 import ./ledger
 
-pub fn add_routes(edit router: http.Router<Text>) {
+pub fn add_routes(edit router: http.Router<access.Credential>) {
   router.query("GET /claims/:id/pickups", list_pickups)
   router.change("POST /claims/:id/pickups", record_pickup)
 }

@@ -11,7 +11,7 @@ import ./access { Staff }
 import ./ledger
 import ./lots { Lot }
 
-pub fn add_routes(edit router: http.Router<Text>) {
+pub fn add_routes(edit router: http.Router<access.Credential>) {
   router.change("POST /lots/:id/recall", recall_lot)
   router.query("GET /lots/:id/recipients", list_recipients)
 }

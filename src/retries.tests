@@ -1,9 +1,12 @@
 // A lot, a claim or a pickup that's sent again with its Idempotency-Key is recorded once.
 import keys
 import tasks
-import server/scenarios { Reply, kill, move_clock, start }
+import server/scenarios { Reply, TestClient, kill, move_clock, start }
 import server/test_db
-import ./scene { FoodBank, Pantry, claim_cases, fake_keys, lot_body, pick_up, recall, with_server }
+import ./scene {
+  FoodBank, Pantry, admin, claim_cases, fake_keys, lot_body, pick_up, recall, with_server,
+  with_token,
+}
 
 with scenarios
 with Keys, keys.KeyChecks = fake_keys()
@@ -89,4 +92,22 @@ test "a pickup that's retried after a recall is confirmed, and listed once" {
     expect again.status() == 201 and again.body == first.body
     expect bank.warehouse.get("/lots/1/recipients").int_at("recipients.0.collected_cases") == 2
   })
+}
+
+test "a retry with the account's new token is recorded once" {
+  write = each(Write.all)
+  with_room((bank, north) => {
+    first = write.send(bank, north)
+    again = write.send(
+      FoodBank { ..bank, warehouse: with_new_token(bank.warehouse) },
+      Pantry { ..north, manager: with_new_token(north.manager) },
+    )
+
+    expect again.status() == 201 and again.body == first.body and write.times_saved() == 1
+  })
+}
+
+fn with_new_token(client: TestClient) -> TestClient {
+  id = client.get("/me").int_at("id")
+  with_token("renewed", admin().post("/accounts/{id}/token", "").text_at("token"))
 }

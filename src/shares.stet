@@ -11,7 +11,7 @@ import ./fields { ShareGrams }
 import ./ledger
 import ./weeks
 
-pub fn add_routes(edit router: http.Router<Text>) {
+pub fn add_routes(edit router: http.Router<access.Credential>) {
   router.query("GET /pantries/:id/share", show_share)
   router.change("PUT /pantries/:id/share", save_share)
 }
