@@ -1,7 +1,10 @@
 import keys
 import tasks
 import server/scenarios { anonymous, wait }
-import ./scene { FoodBank, add_staff, admin, fake_keys, lot_body, recall, with_server, with_token }
+import ./scene {
+  FoodBank, add_staff, admin, claim_cases, fake_keys, hold_lot, lot_body, recall, with_server,
+  with_token,
+}
 
 with scenarios
 with Keys, keys.KeyChecks = fake_keys()
@@ -103,5 +106,26 @@ test "a token that's replaced while its request's body arrives can't recall a lo
     )
 
     expect slow.status() == 401 and admin().get("/lots?available=true").int_at("items.size") == 1
+  })
+}
+
+test "a claim that's waiting for its lot isn't saved after its token has been revoked" {
+  with_server(() => {
+    bank = FoodBank()
+    (north, lot) = (bank.add_pantry("North", share: 9000), bank.add_lot(5))
+    (_, _, left_once_revoked) = tasks.all(
+      () => hold_lot(lot, 300ms),
+      () => {
+        wait(100ms)
+        claim_cases(north.manager, lot, 2)
+      },
+      () => {
+        wait(200ms)
+        expect admin().delete("/accounts/4/token").status() == 204
+        bank.cases_left(lot)
+      },
+    )
+
+    expect bank.cases_left(lot) == left_once_revoked
   })
 }

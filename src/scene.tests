@@ -2,6 +2,7 @@
 // and a clock that starts on Monday 2027-03-01, just after 09:00 UTC.
 import json
 import keys { FakeKeys }
+import sql
 import tasks
 import server/db { Schema }
 import server/scenarios { Reply, TestClient, as_user, wait }
@@ -128,7 +129,7 @@ pub fn listed(client: TestClient, path: Str, field: Str = "id") -> List<Int> {
 // either may change the lot. Few simulated orders get there.
 pub fn queue_for_lot(lot_id: Int, act: concurrent fn(Int) -> Text) -> List<Text> {
   (_, outcomes) = tasks.all(
-    () => hold_lot(lot_id, until: Clock.now() + 300ms),
+    () => hold_lot(lot_id, 300ms),
     () => tasks.map_index(2, place => {
       wait(100ms * (place + 1))
       act(place)
@@ -138,13 +139,17 @@ pub fn queue_for_lot(lot_id: Int, act: concurrent fn(Int) -> Text) -> List<Text>
   outcomes
 }
 
-fn hold_lot(id: Int, until: Moment) {
+pub fn hold_lot(id: Int, duration: Duration) {
+  hold_locks("select id from lot where id = {id} for update", duration)
+}
+
+// Keeps the locks that a statement takes, as a slow transaction would.
+pub fn hold_locks(statement: Sql, duration: Duration) {
+  until = Clock.now() + duration
   with db.Pool = db.new_pool(), db.Db = test_db.of_scene() {
     // A transaction can't sleep, but each of its statements takes a little simulated time.
     db.transaction(
-      tx => while Clock.now() < until {
-        _ = tx.execute_one<Int>(db.unchecked("select id from lot where id = {id} for update"))
-      }
+      tx => while Clock.now() < until { _ = tx.execute_and_count(db.unchecked(statement)) }
     )
   }
 }
