@@ -4,7 +4,9 @@ import tasks
 import server/scenarios { TestClient, anonymous, wait }
 import server/test_db
 import ./access { Role }
-import ./scene { FoodBank, add_staff, admin, fake_keys, lot_body, pantry_body, with_server }
+import ./scene {
+  FoodBank, add_staff, admin, fake_keys, hold_locks, lot_body, pantry_body, with_server,
+}
 
 with scenarios
 with Keys, keys.KeyChecks = fake_keys()
@@ -118,5 +120,27 @@ test "no write is saved if its token ends while its body arrives" {
     )
 
     expect status == 401 and saved_rows() == rows_before
+  })
+}
+
+test "no write that's waiting for a lock is saved once its token has ended" {
+  set_time_limit(5m)
+  with_each_write_and_ending((client, job, ending) => {
+    rows_before = saved_rows()
+    (_, status, rows_once_ended) = tasks.all(
+      () => hold_locks("lock table pantry, share, lot in exclusive mode", 300ms),
+      () => {
+        wait(100ms)
+        job.status_for(client)
+      },
+      () => {
+        wait(200ms)
+        ending.send()
+        saved_rows()
+      },
+    )
+
+    expect saved_rows() == rows_once_ended
+    expect if rows_once_ended == rows_before { status == 401 } else { status is 200 | 201 }
   })
 }
