@@ -58,12 +58,33 @@ fn find_token(take hash: [u8; 32]) -> auth.LookupResult<Credential> {
   :found(Credential { account_id: owner.id, token_hash: copy hash[..] }, no_rank)
 }
 
+// ## Ending a token
+//
+// Each request holds its account's token until it commits, and whoever ends a token waits for them.
+// These aren't row locks, since a stream of requests could hold one of those `for share` forever.
+
+// Keeps the account's token from ending during this transaction.
+fn hold_token(edit tx: Tx, account_id: Int) {
+  _ = tx.one<Text>("""
+    select pg_advisory_xact_lock_shared(hashtextextended('token', {account_id}))::text
+    """)
+}
+
+// Waits for the requests that hold the account's token, and makes later ones wait for the commit.
+pub fn lock_token(edit tx: Tx, admin: Admin, account_id: Int) {
+  _ = error.found(tx.one<Text>("""
+    select pg_advisory_xact_lock(hashtextextended('token', id))::text
+    from {accounts(admin)} where id = {account_id}
+    """))
+}
+
 // ## Callers
 
 fn account_with_role(edit tx: Tx, by: SignedIn<Credential>, allowed: [Role]) -> Account {
   claim if succeeds { allowed.has(result.role) }
 
   // The token may have ended since sign-in, while the request's body was arriving.
+  hold_token(edit tx, by.id.account_id)
   with_token = Accounts.rows().where("token_hash is not distinct from {by.id.token_hash}")
   account =
     tx.find<Account>(with_token, by.id.account_id) else fail error.new(401, code: "token_revoked")

@@ -43,11 +43,13 @@ fn add_account(admin: Admin, edit tx: Tx, new: NewAccount) -> Created<Account> {
 // The account's last token stops working.
 fn replace_token(admin: Admin, edit tx: Tx, id: Int) -> http.Response {
   token = auth.new_token()
+  access.lock_token(edit tx, admin, id)
   tx.must_change("update {access.accounts(admin)} set token_hash = {token.hash} where id = {id}")
   http.json_with_token(201, "token", token)
 }
 
 // The account itself stays, since it's on the record of what its owner did.
 fn revoke_token(admin: Admin, edit tx: Tx, id: Int) {
+  access.lock_token(edit tx, admin, id)
   tx.must_change("update {access.accounts(admin)} set token_hash = null where id = {id}")
 }

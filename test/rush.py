@@ -121,6 +121,29 @@ def recall_stops_a_rush(bank, pantries):
         assert listed[pantry.id]["claimed_cases"] == (3 if claimed == "ok" else 2)
 
 
+def revoking_stops_a_rush(bank):
+    """A manager who never pauses can't hold off a revocation, or get a claim in after it."""
+    pantry = bank.add_pantry("Leaked", 10**9)
+    account = ok(pantry.token, "GET", "/me")["id"]
+    lot = bank.add_lot(10**6)
+    deadline = time.monotonic() + 20
+    list_once_revoked = []
+
+    def act(i):
+        if i == 0:
+            while not bank.recipients(lot) and time.monotonic() < deadline:
+                time.sleep(0.3)
+            assert call(ADMIN, "DELETE", f"/accounts/{account}/token")[0] == 204
+            list_once_revoked.extend(bank.recipients(lot))
+        status = 201
+        while status == 201 and time.monotonic() < deadline:
+            status, _ = call(pantry.token, "POST", "/claims", {"lot_id": lot, "cases": 1}, i)
+        return status
+
+    assert set(at_once(24, act)) == {401}
+    assert list_once_revoked == bank.recipients(lot)
+
+
 def largest_input_is_exact(bank):
     name = "\U0001F95C" * 200
     pantry = bank.add_pantry(name, 10**12)
@@ -146,6 +169,7 @@ def main():
         last_cases_go_once(bank, pantries)
         share_is_spent_once(bank)
         recall_stops_a_rush(bank, pantries)
+        revoking_stops_a_rush(bank)
         largest_input_is_exact(bank)
     finally:
         for server in servers:
