@@ -81,6 +81,7 @@ reaches only their own pantry and its claims, and gets 404 for another's.
 **Proved,** of the numbers that the server has read from the database:
 - A claim is allowed exactly when the lot isn't recalled, and it fits both the cases left and the
   share left. A pickup is allowed exactly when the lot isn't recalled and that many cases are waiting.
+  The refusal of either names the recall, or else the limit that was passed and what's left of it.
 - No route saves a claim, a pickup, a cancellation or a recall unless it has called for the locks in
   the same transaction, and what it read after that allows it. One reading allows only one of them.
 - Each of those four routes acts on the lot or claim that it was given, for the cases asked for. It

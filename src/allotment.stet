@@ -50,6 +50,15 @@ pub fn claim_refusal(stock: Stock, allowance: Allowance, cases: Cases) -> Refusa
   // Nobody is told to try a smaller amount of unsafe food.
   claim (result is some(:recalled)) == stock.is_recalled
 
+  // Any other refusal names the limit that was passed, and how much of it is left.
+  claim if not stock.is_recalled and result is some(refusal) {
+    if cases > stock.cases_left {
+      refusal == :not_enough_stock(stock.cases_left)
+    } else {
+      refusal == :over_share(allowance.remaining_grams())
+    }
+  }
+
   if stock.is_recalled { return :recalled }
   if cases > stock.cases_left { return :not_enough_stock(stock.cases_left) }
   remaining = allowance.remaining_grams()
@@ -60,6 +69,9 @@ pub fn claim_refusal(stock: Stock, allowance: Allowance, cases: Cases) -> Refusa
 pub fn pickup_refusal(held: Held, cases: Cases) -> Refusal? {
   claim (result is none) == (not held.is_recalled and cases <= held.waiting_cases)
   claim (result is some(:recalled)) == held.is_recalled
+  claim if not held.is_recalled and result is some(refusal) {
+    refusal == :over_claim(held.waiting_cases)
+  }
 
   if held.is_recalled { return :recalled }
   if cases > held.waiting_cases { return :over_claim(held.waiting_cases) }
@@ -69,6 +81,7 @@ pub fn pickup_refusal(held: Held, cases: Cases) -> Refusal? {
 // A recalled lot's claims can't be canceled, so the amounts on its recall list never change.
 pub fn cancel_refusal(held: Held) -> Refusal? {
   claim (result is none) == (not held.is_recalled and held.waiting_cases > 0)
+  claim (result is some(:recalled)) == held.is_recalled
 
   if held.is_recalled { return :recalled }
   if held.waiting_cases == 0 { return :nothing_waiting }

@@ -87,8 +87,12 @@ fn make_claim(manager: Manager, edit tx: Tx, new: NewClaim) -> Created<Claim> {
       }
   }
 
-  // What's been used is only added up once the share is locked.
-  claim before ledger.used_grams { ledger.lock_share returned _ }
+  // Only this pantry's claims for this week are added up, and only once its share is locked.
+  claim before ledger.used_grams(_, _, pantry_id, summed_week) {
+    pantry_id == manager.pantry_id
+      and ledger.lock_share returned _
+      and any weeks.current(_) returned this_week { summed_week == this_week }
+  }
 
   week = weeks.current(edit tx)
   var allowance = Allowance {

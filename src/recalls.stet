@@ -24,7 +24,7 @@ data Recall is Json { reason: Reason }
 
 // Two people may act on the same notice, so a second recall isn't an error.
 fn recall_lot(staff: Staff, edit tx: Tx, id: Int, recall: Recall) -> Lot {
-  claim before ledger.recall(_, _, lot_id, _) { lot_id == id }
+  claim before ledger.recall(_, _, lot_id, reason) { lot_id == id and reason == recall.reason }
 
   // Nobody is told that a lot is recalled unless it already was, or the recall has been saved.
   claim if succeeds {
