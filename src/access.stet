@@ -83,6 +83,9 @@ pub fn lock_token(edit tx: Tx, admin: Admin, account_id: Int) {
 fn account_with_role(edit tx: Tx, by: SignedIn<Credential>, allowed: [Role]) -> Account {
   claim if succeeds { allowed.has(result.role) }
 
+  // The account is only read once its token is held, so the answer stands until the commit.
+  claim before Tx.find { hold_token(account_id: by.id.account_id) returned _ }
+
   // The token may have ended since sign-in, while the request's body was arriving.
   hold_token(edit tx, by.id.account_id)
   with_token = Accounts.rows().where("token_hash is not distinct from {by.id.token_hash}")

@@ -42,6 +42,8 @@ fn add_account(admin: Admin, edit tx: Tx, new: NewAccount) -> Created<Account> {
 
 // The account's last token stops working.
 fn replace_token(admin: Admin, edit tx: Tx, id: Int) -> http.Response {
+  claim before Tx.must_change { access.lock_token(account_id: id) returned _ }
+
   token = auth.new_token()
   access.lock_token(edit tx, admin, id)
   tx.must_change("update {access.accounts(admin)} set token_hash = {token.hash} where id = {id}")
@@ -50,6 +52,8 @@ fn replace_token(admin: Admin, edit tx: Tx, id: Int) -> http.Response {
 
 // The account itself stays, since it's on the record of what its owner did.
 fn revoke_token(admin: Admin, edit tx: Tx, id: Int) {
+  claim before Tx.must_change { access.lock_token(account_id: id) returned _ }
+
   access.lock_token(edit tx, admin, id)
   tx.must_change("update {access.accounts(admin)} set token_hash = null where id = {id}")
 }
