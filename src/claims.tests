@@ -68,6 +68,18 @@ test "claims are accepted as the week turns, in the zones furthest from UTC" {
   })
 }
 
+test "a claim that's begun on Sunday and finished on Monday can't spend Sunday's share" {
+  with_server(() => {
+    bank = FoodBank()
+    (north, lot) = (bank.add_pantry("North", share: 3000), bank.add_lot(20))
+
+    move_clock(day * 6 + 15h - 5s)
+    expect north.share().text_at("week") == "2027-03-01"
+    expect claim_cases(north.manager.with_slow_body(10s), lot, 3).text_at("week") == "2027-03-08"
+    expect north.remaining_grams() == 0
+  })
+}
+
 test "lowering a share leaves its claims, and allows no more" {
   with_server(() => {
     bank = FoodBank()
