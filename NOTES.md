@@ -7,7 +7,20 @@ The brief doesn't settle these. Each says what the service does until the owner 
 - **Who may recall a lot?** Any of the food bank's staff, so that a recall never waits for the right
   person. It can't be undone, even if it was a mistake.
 - **Can a lot be corrected, after a miscount or for spoiled cases?** No. Record extra cases as
-  another lot. The only way to withdraw cases is to recall the whole lot.
+  another lot. The only way to withdraw cases is to recall the whole lot. That marks safe food as
+  unsafe, and gives back the share that pantries spent on it. Nor can a pickup be corrected.
+- **Should a second recall's reason be kept?** It isn't. Recalling a lot again succeeds, and keeps the
+  first recall's time and reason. So a lot that's recalled for "miscount" and then for "Listeria"
+  still says "miscount". The alternative is to list every reason.
+- **What of cases that left the dock just before a recall, and weren't yet recorded?** Their pickup is
+  refused, so the recall list has the pantry, but shows those cases as waiting. Record a pickup before
+  handing it over, and phone everyone on the list. The alternative is to let staff record one late.
+- **Should there be a limit on how many claims a pantry makes?** There's none, and canceled claims are
+  kept. So a client that claims and cancels in a loop for hours slows everyone. With 200,000 in one
+  week, and that client still busy, others' claims and recalls took up to 2 s in place of 0.02 s.
+  Revoking its token stops it. A cap on each pantry's claims in a week would prevent it.
+- **May a manager tell how busy other pantries are?** Yes. Ids count up across all pantries, so they
+  show how many claims and pickups others have made, but not whose. Random ids would hide that count.
 
 ## Rules that must always hold
 1. **A case is never promised twice.** A lot's claims never add up to more than it had, even when
@@ -22,9 +35,9 @@ The brief doesn't settle these. Each says what the service does until the owner 
 7. **A lot stays as it was recorded.** Its product, source, case weight and number of cases never
    change.
 8. **A lot, a claim or a pickup that's retried with its key within a day is recorded once.**
+9. **Once the admin is told that a token is replaced or revoked, nothing more is saved with it.**
 
 ## Other rules
-- Recalling a lot again succeeds, and keeps the first recall's time and reason.
 - Every signed-in user sees every lot, with how many cases are left and why it was recalled.
 - A share takes effect at once, and stands every week until it's changed. A new pantry's is zero.
 - If a share is lowered below what the pantry has claimed that week, those claims stand, and it can
@@ -32,12 +45,14 @@ The brief doesn't settle these. Each says what the service does until the owner 
 - A claim is granted whole or not at all. If it fits neither the stock nor the share, the refusal
   names the stock.
 - A claim counts against the week in which it was made, whenever it's collected. It never expires.
+  One that's still waiting for its lot as the week turns counts against the week that's ending.
 - The recall list includes a pantry that canceled all that it claimed. Those that collected the most
   come first, and each has its contact as it is now.
 - The recall list is never sent in part. If it disagreed with the lot's claims, the request would fail.
-- A retry gets its first reply, even if the lot has been recalled since.
-- Ids count up across all pantries, so a manager can tell how many claims and pickups others have
-  made, but not whose they are.
+- A retry gets its first reply, even if the lot has been recalled since. A key belongs to an account,
+  so it outlasts a change of token, and a colleague who sends the same key makes a new record.
+- Replacing or revoking a token waits for that account's requests that have reached the database.
+  One whose body is still arriving is refused.
 - Pantries and accounts are never deleted. To retire a pantry, set its share to zero and revoke its
   managers' tokens. An account's role and pantry don't change, so add another account for that.
 - Two pantries can't have exactly the same name. A phone number may have any form that has a digit.

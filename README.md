@@ -89,6 +89,8 @@ reaches only their own pantry and its claims, and gets 404 for another's.
   role, it refuses only what doesn't fit or is recalled, unless a lookup or a write fails.
 - A caller passes as a manager, the warehouse, a coordinator, the admin or staff only if their
   account has such a role, and a manager only for their account's pantry.
+- A caller's account is only read after a call to hold their token, and the two routes that end a
+  token first call for its lock.
 
 The proofs stop at the SQL. They know which functions were called, and not what a statement locks,
 reads or saves. Nor do they cover signing in, reading a request or writing a reply.
@@ -100,13 +102,15 @@ list is sent which fails that check. The request would get a 500 instead.
 **Checked by the database at every commit,** whichever route or program made the change:
 - A lot isn't overclaimed, and pickups don't exceed their claim.
 - A new claim fits its week's share. That week begins on a Monday, and includes the claim's date, give
-  or take a day for the time zone.
+  or take a day for the time zone. A program that backdates a claim can still spend an earlier week's.
 - A recalled lot and its claims don't change, and it gets no new claim or pickup.
 - A lot's product, source, case weight and number of cases never change.
 - No lot, claim or pickup is deleted or moved to another pantry.
 
 **Only tested:**
 - The SQL, including each pantry's amounts and contact on the recall list, and the lists' filters.
+- That a token finds its own account, and saves nothing once it has been replaced or revoked, even by
+  a request that had already begun.
 - Which week it is, and that a retry is recorded once, even after a crash.
 - Which roles and rows each route allows, and that a manager's replies don't depend on another
   pantry's share, contact or pickups, or on whose a claim is. The cases left in a lot, and
