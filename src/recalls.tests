@@ -42,6 +42,20 @@ test "a second recall leaves the first on record" {
   })
 }
 
+test "a pantry is told of a second recall's danger" {
+  with_server(() => {
+    bank = FoodBank()
+    (north, lot) = (bank.add_pantry("North"), bank.add_lot(5))
+    for reason in ["Wrong label", "Listeria"] {
+      expect recall(bank.warehouse, lot, reason).status() == 200
+    }
+
+    shown = north.manager.get("/lots/{lot}")
+    expect shown.contains("Listeria")
+    expect shown.json_at("recall_reasons") == `["Wrong label","Listeria"]`
+  })
+}
+
 test "the list has each pantry that claimed the lot, with those that hold the most first" {
   with_server(() => {
     bank = FoodBank()
