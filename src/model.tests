@@ -5,7 +5,7 @@ import tasks
 import server/scenarios { day, move_clock }
 import ./scene {
   FoodBank, Pantry, cancel, claim_cases, fake_keys, listed, outcome, pick_up, queue_for_lot, recall,
-  set_share, with_server,
+  reasons_in, set_share, with_server,
 }
 
 with scenarios
@@ -16,6 +16,8 @@ type Index = Int where 0 <= it <= 1
 type Few = Int where 1 <= it <= 4
 type Recent = Int where 0 <= it <= 2  // 0 is the latest claim.
 
+type Danger = glass | listeria | peanuts
+
 const lot_cases = 6
 const case_grams = [1000, 1500]
 const first_share = 6000
@@ -25,7 +27,7 @@ type Step =
   | collect(which: Recent, cases: Few)
   | give_up(which: Recent)
   | change_share(pantry: Index, kilograms: Few)
-  | recall_lot(lot: Index)
+  | recall_lot(lot: Index, danger: Danger)
   | next_week
 
 type Steps = List<Step> where it.size <= 24
@@ -42,11 +44,13 @@ data Entry {
 data Model {
   week: Int = 0,
   shares: List<Int> = [first_share, first_share],
-  recalled: List<Bool> = [false, false],
+  reasons: List<List<Text>> = [[], []],
   entries: List<Entry> = [],
 }
 
 fn Entry.waiting(self) -> Int { @cases - @collected - @canceled }
+
+fn Model.is_recalled(self, lot: Index) -> Bool { not @reasons[lot].is_empty() }
 
 fn Model.cases_left(self, lot: Index) -> Int {
   lot_cases - @entries.filter(entry => entry.lot == lot).sum(entry => entry.cases - entry.canceled)
@@ -54,12 +58,12 @@ fn Model.cases_left(self, lot: Index) -> Int {
 
 fn Model.used_grams(self, pantry: Index) -> Int {
   @entries
-    .filter(entry => entry.pantry == pantry and entry.week == @week and not @recalled[entry.lot])
+    .filter(entry => entry.pantry == pantry and entry.week == @week and not @is_recalled(entry.lot))
     .sum(entry => (entry.cases - entry.canceled) * case_grams[entry.lot])
 }
 
 fn Model.reserve(edit self, pantry: Index, lot: Index, cases: Int) -> Text {
-  if @recalled[lot] { return "recalled" }
+  if @is_recalled(lot) { return "recalled" }
   if cases > @cases_left(lot) { return "not_enough_stock" }
   if @used_grams(pantry) + cases * case_grams[lot] > @shares[pantry] { return "over_share" }
   @entries.push(Entry { pantry, lot, week: @week, cases })
@@ -67,7 +71,7 @@ fn Model.reserve(edit self, pantry: Index, lot: Index, cases: Int) -> Text {
 }
 
 fn Model.collect(edit self, at: Int, cases: Int) -> Text {
-  if @recalled[@entries[at].lot] { return "recalled" }
+  if @is_recalled(@entries[at].lot) { return "recalled" }
   if cases > @entries[at].waiting() { return "over_claim" }
   @entries[at].collected += cases
   "ok"
@@ -75,7 +79,7 @@ fn Model.collect(edit self, at: Int, cases: Int) -> Text {
 
 fn Model.give_up(edit self, at: Int) -> Text {
   waiting = @entries[at].waiting()
-  if @recalled[@entries[at].lot] { return "recalled" }
+  if @is_recalled(@entries[at].lot) { return "recalled" }
   if waiting == 0 { return "nothing_waiting" }
   @entries[at].canceled += waiting
   "ok"
@@ -91,7 +95,7 @@ fn Model.apply(edit self, step: Step, seen: Model) -> Text {
     :collect(which, cases) => return @collect(seen.find(which) else return "skipped", cases)
     :give_up(which) => return @give_up(seen.find(which) else return "skipped")
     :change_share(pantry, kilograms) => @shares[pantry] = kilograms * 1000
-    :recall_lot(lot) => @recalled[lot] = true
+    :recall_lot(lot, danger) => _ = @reasons[lot].push_unique(danger.name)
     :next_week => @week += 1
   }
 
@@ -112,7 +116,7 @@ fn send(step: Step, seen: Model, bank: FoodBank, pantries: [Pantry]) -> Text {
       cancel(pantries[seen.entries[at].pantry].manager, at + 1)
     }
     :change_share(pantry, kilograms) => set_share(bank.coordinator, pantry + 1, kilograms * 1000)
-    :recall_lot(lot) => recall(bank.warehouse, lot + 1)
+    :recall_lot(lot, danger) => recall(bank.warehouse, lot + 1, danger.name)
     :next_week => {
       move_clock(day * 7)
       return "ok"
@@ -123,6 +127,7 @@ fn send(step: Step, seen: Model, bank: FoodBank, pantries: [Pantry]) -> Text {
 fn compare_lot(model: Model, bank: FoodBank, lot: Index) {
   list = bank.warehouse.get("/lots/{lot + 1}/recipients")
   expect list.int_at("lot.cases_left") == model.cases_left(lot)
+  expect reasons_in(list, "lot.recall_reasons") == model.reasons[lot]
 
   entries = model.entries.filter(entry => entry.lot == lot)
   expect list.int_at("recipients.size") == Set.of(entries.map(entry => entry.pantry)).size
@@ -145,7 +150,7 @@ fn Model.ids_where(self, wanted: fn(Entry) -> Bool) -> List<Int> {
 
 fn compare_claims(model: Model, bank: FoodBank, pantries: [Pantry]) {
   expect listed(bank.warehouse, "/claims?waiting=true")
-    == model.ids_where(entry => entry.waiting() > 0 and not model.recalled[entry.lot])
+    == model.ids_where(entry => entry.waiting() > 0 and not model.is_recalled(entry.lot))
 
   for index in 0..2 {
     expect listed(bank.warehouse, "/claims?lot_id={index + 1}")
@@ -202,16 +207,19 @@ const rivals: List<Step> = [
   :collect(0, 2),
   :give_up(0),
   :change_share(0, 4),
-  :recall_lot(0),
+  :recall_lot(0, :listeria),
+  :recall_lot(0, :glass),
 ]
 
-// Returns the model after two steps, if taking them in this order gives these outcomes.
-fn explain(seen: Model, steps: [Step], outcomes: [Text]) -> Model? {
+// Returns the model after two steps, if taking them in this order gives these outcomes, and leaves
+// the first lot with these reasons.
+fn explain(seen: Model, steps: [Step], outcomes: [Text], reasons: [Text]) -> Model? {
   var model = copy seen
   for at, step in steps {
     if model.apply(step, seen) != outcomes[at] { return none }
   }
 
+  if model.reasons[0] != reasons { return none }
   model
 }
 
@@ -219,7 +227,9 @@ fn explain(seen: Model, steps: [Step], outcomes: [Text]) -> Model? {
 fn race(steps: [Step], overlap: fn(concurrent fn(Int) -> Text) -> List<Text>) {
   play([:reserve(0, 0, 3)], (seen, bank, pantries) => {
     outcomes = overlap(at => send(steps[at], seen, bank, pantries))
-    model = explain(seen, steps, outcomes) else explain(seen, steps.reversed(), outcomes.reversed())
+    reasons = reasons_in(bank.warehouse.get("/lots/1"))
+    model = explain(seen, steps, outcomes, reasons)
+      else explain(seen, steps.reversed(), outcomes.reversed(), reasons)
     compare_totals(model else panic("neither order gives these outcomes"), bank, pantries)
   })
 }

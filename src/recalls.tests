@@ -5,7 +5,8 @@ import server/test_db
 import ./database
 import ./main
 import ./scene {
-  FoodBank, admin, cancel, fake_keys, pantry_body, pick_up, recall, set_share, with_server,
+  FoodBank, admin, cancel, fake_keys, pantry_body, pick_up, reasons_in, recall, set_share,
+  with_server,
 }
 
 with scenarios
@@ -53,6 +54,41 @@ test "a pantry is told of a second recall's danger" {
     shown = north.manager.get("/lots/{lot}")
     expect shown.contains("Listeria")
     expect shown.json_at("recall_reasons") == `["Wrong label","Listeria"]`
+  })
+}
+
+// Some of these are nearly alike, and some mean something to SQL.
+const tricky_reasons: List<Text> = [
+  "Glass",
+  "glass",
+  "Glass ",
+  "Glass shards",
+  "Gl\u{e1}ss",
+  "Gla\u{301}ss",
+  "%",
+  "NULL",
+  `{"a",b}\`,
+]
+
+type ReasonIndex = Int where 0 <= it < tricky_reasons.size
+type Picks = List<ReasonIndex> where it.size <= 12
+
+test "wherever a lot is shown, it has each reason given, once and oldest first" (picks: Picks) {
+  with_server(() => {
+    bank = FoodBank()
+    (north, lot, _) = (bank.add_pantry("North"), bank.add_lot(5), bank.add_lot(5))
+    var given = List<Text>()
+    for pick in picks {
+      _ = given.push_unique(tricky_reasons[pick])
+      reply = recall(bank.warehouse, lot, tricky_reasons[pick])
+      expect reasons_in(reply) == given and reply.text_at("recall_reason") == given[0]
+    }
+
+    expect reasons_in(north.manager.get("/lots/{lot}")) == given
+    expect reasons_in(bank.warehouse.get("/lots/{lot}/recipients"), "lot.recall_reasons") == given
+    newest_first = north.manager.get("/lots")
+    expect reasons_in(newest_first, "items.0.recall_reasons").is_empty()
+    expect reasons_in(newest_first, "items.1.recall_reasons") == given
   })
 }
 

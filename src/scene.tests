@@ -82,6 +82,10 @@ pub fn recall(client: TestClient, lot_id: Int, reason: Str = "Listeria") -> Repl
   client.post("/lots/{lot_id}/recall", json.object().put("reason", reason).finish())
 }
 
+pub fn reasons_in(reply: Reply, path: Str = "recall_reasons") -> List<Text> {
+  json.decode<List<Text>>(reply.json_at(path))
+}
+
 pub fn set_share(client: TestClient, pantry_id: Int, grams: Int) -> Reply {
   client.put("/pantries/{pantry_id}/share", json.object().put("weekly_grams", grams).finish())
 }
