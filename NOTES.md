@@ -9,9 +9,6 @@ The brief doesn't settle these. Each says what the service does until the owner 
 - **Can a lot be corrected, after a miscount or for spoiled cases?** No. Record extra cases as
   another lot. The only way to withdraw cases is to recall the whole lot. That marks safe food as
   unsafe, and gives back the share that pantries spent on it. Nor can a pickup be corrected.
-- **Should a second recall's reason be kept?** It isn't. Recalling a lot again succeeds, and keeps the
-  first recall's time and reason. So a lot that's recalled for "miscount" and then for "Listeria"
-  still says "miscount". The alternative is to list every reason.
 - **What of cases that left the dock just before a recall, and weren't yet recorded?** Their pickup is
   refused, so the recall list has the pantry, but shows those cases as waiting. Record a pickup before
   handing it over, and phone everyone on the list. The alternative is to let staff record one late.
@@ -26,7 +23,7 @@ The brief doesn't settle these. Each says what the service does until the owner 
 1. **A case is never promised twice.** A lot's claims never add up to more than it had, even when
    several people claim the last cases at once.
 2. **No claim takes a pantry over its share for the week,** even when its managers claim at once.
-3. **Once a lot is recalled, nobody can claim it or collect it.**
+3. **Once a lot is recalled, nobody can claim it or collect it.** It changes only by gaining reasons.
 4. **The recall list names every pantry that ever claimed or collected the lot,** with how much it
    has and whom to phone, however long ago that was.
 5. **A pantry never collects more than it claimed,** and food that it has collected can't be
@@ -36,6 +33,8 @@ The brief doesn't settle these. Each says what the service does until the owner 
    change.
 8. **A lot, a claim or a pickup that's retried with its key within a day is recorded once.**
 9. **Once the admin is told that a token is replaced or revoked, nothing more is saved with it.**
+10. **No reason for a recall is lost once it has been answered with 200,** even when two arrive at
+    once.
 
 ## Other rules
 - Every signed-in user sees every lot, with how many cases are left and why it was recalled.
@@ -46,6 +45,7 @@ The brief doesn't settle these. Each says what the service does until the owner 
   names the stock.
 - A claim counts against the week in which it was made, whenever it's collected. It never expires.
   One that's still waiting for its lot as the week turns counts against the week that's ending.
+- Reasons for a recall that differ at all, even in case, spaces or accents, are both listed.
 - The recall list includes a pantry that canceled all that it claimed. Those that collected the most
   come first, and each has its contact as it is now.
 - The recall list is never sent in part. If it disagreed with the lot's claims, the request would fail.

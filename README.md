@@ -9,6 +9,8 @@ claim cases. A recall freezes a lot, and lists every pantry that has any of it.
   lot, and their weight to the share of the week in which it was made.
 - **A recall** returns the lot's weight to each pantry's share, even if it was collected. It stops
   cancellations too, so the amounts on its list are final.
+- **Recalling a lot again** adds to its `recall_reasons`, which has each reason once, oldest first, and
+  is `[]` until a recall. `recalled_at` and `recall_reason` stay those of the first recall.
 
 NOTES.md has the open questions and the finer rules.
 

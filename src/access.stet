@@ -236,6 +236,21 @@ pub fn lots_to_record(_: Warehouse) -> sql.Writable<Lots, sql.Everyone> { Lots.r
 // package.stet lets only ledger.stet call this.
 pub fn lots_for_ledger() -> sql.Writable<Lots, sql.Everyone> { Lots.rows() }
 
+pub type LaterReasons {}
+
+LaterReasons is tables.Shared {
+  name = "later_reason"
+  fixed = ["lot_id", "reason"]
+}
+
+// Every user may see why a lot was recalled.
+pub fn later_reasons() -> sql.Rows<LaterReasons> { LaterReasons.rows().read_only() }
+
+// package.stet lets only ledger.stet call this.
+pub fn later_reasons_for_ledger(_: Staff) -> sql.Writable<LaterReasons, sql.Everyone> {
+  LaterReasons.rows()
+}
+
 pub type Shares {}
 
 Shares is tables.Shared {

@@ -189,5 +189,26 @@ pub Migrations is db.Schema {
           and (new.claimed_at at time zone 'UTC')::date between new.week - 1 and new.week + 7
         """,
     ),
+    // A lot's row has its first recall and is then frozen, so any further reasons go here. An older
+    // build would drop them, and hide those that are saved.
+    db.step(
+      "create_later_reason",
+      """
+        create table later_reason (
+          id bigserial primary key,
+          lot_id bigint not null references lot,
+          reason text not null,
+          given_by bigint not null references account,
+          given_at timestamptz not null default clock_timestamp());
+        create index later_reason_by_lot on later_reason (lot_id, id)
+        """,
+    ).block_rollback(),
+    db_rules.on_insert(
+      "later_reason_follows_recall",
+      "later_reason",
+      "(select recalled_at is not null from lot where lot.id = new.lot_id)",
+    ),
+    db_rules.on_update("later_reason_is_final", "later_reason", "false"),
+    db_rules.on_delete("later_reason_is_kept", "later_reason", "false"),
   ]
 }

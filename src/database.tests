@@ -172,3 +172,18 @@ test "the database refuses a claim on a recalled lot, even one that takes no cas
     expect verdict([insert_canceled_claim(lot_id: 1)]) == "saved"
   })
 }
+
+fn insert_reason(lot_id: Int) -> Sql {
+  "insert into later_reason (lot_id, reason, given_by) values ({lot_id}, 'Glass', 1)"
+}
+
+test "the database keeps each reason for a recall" {
+  with_history(() => {
+    expect verdict([insert_reason(lot_id: 1)]) == "later_reason_follows_recall"
+    expect verdict([insert_reason(lot_id: 2)]) == "saved"
+    expect verdict(["update later_reason set reason = 'Dents'"]) == "later_reason_is_final"
+    expect verdict(["delete from later_reason"]) == "later_reason_is_kept"
+    expect verdict(["update lot set recall_reason = 'Dents' where id = 2"])
+      == "recalled_lot_is_frozen"
+  })
+}

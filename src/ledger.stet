@@ -117,3 +117,11 @@ pub fn recall(edit tx: Tx, staff: Staff, lot_id: Int, reason: Str) {
     where id = {lot_id}
     """)
 }
+
+// Adds a reason to a lot that's already recalled.
+pub fn add_reason(edit tx: Tx, staff: Staff, lot_id: Int, reason: Str) {
+  tx.execute("""
+    insert into {access.later_reasons_for_ledger(staff)} (lot_id, reason, given_by)
+    values ({lot_id}, {reason}, {staff.user.account.id})
+    """)
+}

@@ -26,12 +26,26 @@ pub data Lot is Json, Row {
   recorded_at: Moment,
   recalled_at: Moment?,
   recall_reason: Text?,
+  recall_reasons: List<Text>,  // oldest first
 }
+
+fn lots_with_reasons() -> sql.Rows<Lot> {
+  """
+    select id, product, source, case_grams, cases, cases_left, recorded_at,
+      recalled_at, recall_reason,
+      array_remove(array[recall_reason], null) || array(
+        select reason from {access.later_reasons()}
+        where later_reason.lot_id = lot.id order by later_reason.id) as recall_reasons
+    from {access.lots()}
+    """
+}
+
+pub fn find(edit tx: Tx, id: Int) -> Lot { error.found(tx.find<Lot>(lots_with_reasons(), id)) }
 
 data Filter is http.Query { search: Name? = none, available: Bool = false }
 
 fn list_lots(_: User, edit tx: Tx, filter: Filter, paging: Paging) -> Page<Lot> {
-  var rows = access.lots()
+  var rows = lots_with_reasons()
   if filter.available { rows = rows.where("cases_left > 0 and recalled_at is null") }
   if filter.search is some(words) {
     pattern = "%{db.escape_like(words)}%"
@@ -41,16 +55,18 @@ fn list_lots(_: User, edit tx: Tx, filter: Filter, paging: Paging) -> Page<Lot> 
   tx.page<Lot>(rows, "id desc", paging.page())
 }
 
-fn show_lot(_: User, edit tx: Tx, id: Int) -> Lot { error.found(tx.find<Lot>(access.lots(), id)) }
+fn show_lot(_: User, edit tx: Tx, id: Int) -> Lot { find(edit tx, id) }
 
 data NewLot is Json { product: Name, source: Name, case_grams: CaseGrams, cases: Cases }
 
 fn record_lot(staff: Warehouse, edit tx: Tx, new: NewLot) -> Created<Lot> {
-  Created(row.required(tx.execute_one<Lot>("""
+  id = row.required(tx.execute_one<Int>("""
     insert into {access.lots_to_record(staff)}
       (product, source, case_grams, cases, cases_left, recorded_by)
     values ({new.product}, {new.source}, {new.case_grams}, {new.cases}, {new.cases},
       {staff.user.account.id})
-    returning *
-    """)))
+    returning id
+    """))
+
+  Created(find(edit tx, id))
 }

@@ -31,6 +31,7 @@ claim never uses Db.write except [
   ledger.add_pickup,
   ledger.cancel,
   ledger.recall,
+  ledger.add_reason,
   accounts.add_account,
   accounts.replace_token,
   accounts.revoke_token,
@@ -87,6 +88,14 @@ claim before ledger.recall(_, _, lot_id, _) inside db.change {
   any ledger.lock_lot(_, locked_id) returned stock { locked_id == lot_id and not stock.is_recalled }
 }
 
+// A reason is only added to a lot that's locked and recalled, and that doesn't list it yet.
+claim before ledger.add_reason(_, _, lot_id, reason) inside db.change {
+  any ledger.lock_lot(_, locked_id) returned stock { locked_id == lot_id and stock.is_recalled }
+    and any lots.find(_, found_id) returned lot {
+      found_id == lot_id and not lot.recall_reasons.has(reason)
+    }
+}
+
 // A lot has been read under its lock, and nothing has been saved that would put that out of date.
 spec fn reading_is_unspent() -> Bool {
   ledger.lock_lot returned _
@@ -94,6 +103,7 @@ spec fn reading_is_unspent() -> Bool {
     and not ledger.add_pickup called
     and not ledger.cancel called
     and not ledger.recall called
+    and not ledger.add_reason called
 }
 
 // One reading is never spent twice, even on two kinds of write. These name the handlers, since
@@ -102,6 +112,7 @@ claim before ledger.add_claim inside claims.make_claim { reading_is_unspent() }
 claim before ledger.add_pickup inside pickups.record_pickup { reading_is_unspent() }
 claim before ledger.cancel inside claims.cancel_claim { reading_is_unspent() }
 claim before ledger.recall inside recalls.recall_lot { reading_is_unspent() }
+claim before ledger.add_reason inside recalls.recall_lot { reading_is_unspent() }
 
 fn add_routes(edit router: http.Router<access.Credential>) {
   accounts.add_routes(edit router)

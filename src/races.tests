@@ -3,8 +3,8 @@ import keys
 import tasks
 import server/scenarios
 import ./scene {
-  FoodBank, add_manager, cancel, claim_cases, fake_keys, outcome, pick_up, queue_for_lot, recall,
-  set_share, with_server,
+  FoodBank, add_manager, cancel, claim_cases, fake_keys, outcome, pick_up, queue_for_lot,
+  reasons_in, recall, set_share, with_server,
 }
 
 with scenarios
@@ -169,7 +169,7 @@ test "a cancellation that races a recall is saved before it, or refused" {
   })
 }
 
-test "two recalls at once both succeed, and agree on which is on record" {
+test "two recalls at once both succeed, keep both reasons, and agree on which was first" {
   with_server(() => {
     bank = FoodBank()
     lot = bank.add_lot(5)
@@ -181,8 +181,13 @@ test "two recalls at once both succeed, and agree on which is on record" {
       )
     })
 
-    expect first.status() == 200 and first.body == second.body
-    expect bank.warehouse.get("/lots/{lot}").body == first.body
+    shown = bank.warehouse.get("/lots/{lot}")
+    expect reasons_in(shown).sorted() == ["Glass", "Listeria"]
+    expect shown.body == first.body or shown.body == second.body
+    for reply in [first, second] {
+      expect reply.status() == 200 and reply.text_at("recall_reason") == reasons_in(shown)[0]
+      expect reply.text_at("recalled_at") == shown.text_at("recalled_at")
+    }
   })
 }
 

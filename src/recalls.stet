@@ -1,5 +1,4 @@
 // Staff recall a lot that's unsafe, and ask who has it.
-import error
 import json { Json }
 import sql { Row }
 import unicode
@@ -22,27 +21,35 @@ type Reason = Text
 
 data Recall is Json { reason: Reason }
 
-// Two people may act on the same notice, so a second recall isn't an error.
+// A second recall may name another danger, which is added to the first. Two people may also act on
+// the same notice, so repeating a reason isn't an error.
 fn recall_lot(staff: Staff, edit tx: Tx, id: Int, recall: Recall) -> Lot {
   claim before ledger.recall(_, _, lot_id, reason) { lot_id == id and reason == recall.reason }
+  claim before ledger.add_reason(_, _, lot_id, reason) { lot_id == id and reason == recall.reason }
 
-  // Nobody is told that a lot is recalled unless it already was, or the recall has been saved.
+  // Nobody is told that a lot is recalled unless their reason has been saved, or already was.
   claim if succeeds {
-    any ledger.lock_lot(_, lot_id) returned stock {
-      lot_id == id and (stock.is_recalled or ledger.recall returned _)
+    ledger.recall returned _ or any ledger.lock_lot(_, lot_id) returned stock {
+      lot_id == id
+        and stock.is_recalled
+        and (ledger.add_reason returned _
+          or any lots.find returned lot { lot.recall_reasons.has(recall.reason) })
     }
   }
 
+  // Only this lot's reasons are read, and only under its lock.
+  claim before lots.find(_, lot_id) { lot_id == id and ledger.lock_lot(lot_id: id) returned _ }
+
   // A recall is never turned away, unless a read fails.
-  claim if fails {
-    ledger.lock_lot failed or Tx.find failed or row.required failed
-  }
+  claim if fails { ledger.lock_lot failed or lots.find failed }
 
   if not ledger.lock_lot(edit tx, id).is_recalled {
     ledger.recall(edit tx, staff, id, recall.reason)
+  } else if not lots.find(edit tx, id).recall_reasons.has(recall.reason) {
+    ledger.add_reason(edit tx, staff, id, recall.reason)
   }
 
-  row.required(tx.find<Lot>(access.lots(), id))
+  lots.find(edit tx, id)
 }
 
 // One pantry's totals for a lot, with its contact as it is now.
@@ -78,7 +85,7 @@ fn list_recipients(staff: Staff, edit tx: Tx, id: Int) -> RecallList {
       == result.lot.cases - result.lot.cases_left
   }
 
-  lot = error.found(tx.find<Lot>(access.lots(), id))
+  lot = lots.find(edit tx, id)
   recipients = tx.all<Recipient>("""
     select pantry_id, name, contact_name, phone,
       sum(cases)::bigint as claimed_cases,

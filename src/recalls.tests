@@ -39,7 +39,8 @@ test "a second recall leaves the first on record" {
 
     move_clock(1h)
     second = recall(bank.coordinator, lot, reason: "Glass")
-    expect second.status() == 200 and second.body == first.body
+    expect second.status() == 200
+    expect second.body == first.body.replace(`["Listeria"]`, `["Listeria","Glass"]`)
   })
 }
 
@@ -89,6 +90,29 @@ test "wherever a lot is shown, it has each reason given, once and oldest first" 
     newest_first = north.manager.get("/lots")
     expect reasons_in(newest_first, "items.0.recall_reasons").is_empty()
     expect reasons_in(newest_first, "items.1.recall_reasons") == given
+  })
+}
+
+// The release that kept only one reason had this many migrations.
+const old_migrations = 23
+
+const old_lots: Sql = """
+  insert into lot (product, source, case_grams, cases, cases_left, recorded_by,
+    recalled_at, recalled_by, recall_reason)
+  values ('Beans', 'Hill Farm', 1000, 5, 5, 1, now(), 1, 'Wrong label'),
+    ('Jalapeños', 'Hill Farm', 1000, 5, 5, 1, null, null, null)
+  """
+
+fn with_old_lots(scene: fn()) {
+  test_db.run(main.main, database.Migrations.steps[..old_migrations], inserts: [old_lots], scene)
+}
+
+test "a lot that an older build recalled lists its one reason, and can get more" {
+  with_old_lots(() => {
+    expect reasons_in(admin().get("/lots/1")) == ["Wrong label"]
+    expect reasons_in(recall(admin(), 1, "Wrong label")) == ["Wrong label"]
+    expect reasons_in(recall(admin(), 1, "Listeria")) == ["Wrong label", "Listeria"]
+    expect reasons_in(admin().get("/lots/2")).is_empty()
   })
 }
 
