@@ -54,3 +54,18 @@ test "lots are found by product or source, newest first" {
     }
   })
 }
+
+fn found_by(bank: FoodBank, words: Str) -> List<Int> {
+  listed(bank.warehouse, "/lots?search={words.percent_encode()}")
+}
+
+test "a search finds a lot whether or not its accent was typed" {
+  with_server(() => {
+    bank = FoodBank()
+    for product in ["Jalapeño peppers", "Jalapeno peppers"] {
+      _ = bank.add_lot(1, product: product)
+    }
+
+    for words in ["jalapeno", "jalapeño"] { expect found_by(bank, words) == [2, 1] }
+  })
+}
