@@ -1,4 +1,5 @@
 import keys
+import unicode
 import server/scenarios
 import ./scene { FoodBank, fake_keys, listed, lot_body, with_server }
 
@@ -67,5 +68,51 @@ test "a search finds a lot whether or not its accent was typed" {
     }
 
     for words in ["jalapeno", "jalapeño"] { expect found_by(bank, words) == [2, 1] }
+  })
+}
+
+// Returns each Latin letter that Unicode splits into a plain letter and marks.
+fn accented_letters() -> List<Text> {
+  List
+    .filled_by(0x20000, code => u32(code))
+    .filter_map(code => Char.of(code))
+    .filter(letter => unicode.script(letter) == :latin)
+    .map(letter => "{letter}")
+    .filter(letter => unicode.nfd(letter).char_count() > 1)
+}
+
+// Returns the letters as they are, with their marks apart, and with no marks.
+fn spellings(letters: [Text]) -> List<Text> {
+  plain = letters.map(letter => "{unicode.nfd(letter).char_list()[0]}")
+  [letters.join(""), unicode.nfd(letters.join("")), plain.join("")]
+}
+
+test "each spelling of every accented Latin letter finds the others, in a product or a source" {
+  set_time_limit(2m)
+  (field, other_field) = each(("product", "source"), ("source", "product"))
+  letters = accented_letters()
+  expect letters.size > 400
+  with_server(() => {
+    bank = FoodBank()
+    for some_letters in letters.chunks(50) {
+      var newest_first = List<Int>()
+      for name in spellings(some_letters) {
+        body = json.object().put(field, name).put(other_field, "-").put("cases", 1)
+        lot = bank.warehouse.post("/lots", body.put("case_grams", 1).finish())
+        expect lot.text_at(field) == name
+        newest_first.insert(0, lot.int_at("id"))
+      }
+
+      for words in spellings(some_letters) { expect found_by(bank, words) == newest_first }
+    }
+  })
+}
+
+test "a search doesn't match a part of a Korean or a Japanese syllable" {
+  with_server(() => {
+    bank = FoodBank()
+    lot = bank.add_lot(1, product: "김치 ねぎ")
+    for words in ["김", "ねぎ"] { expect found_by(bank, words) == [lot] }
+    for words in ["기", "ねき"] { expect found_by(bank, words).is_empty() }
   })
 }
