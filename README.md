@@ -21,9 +21,9 @@ NOTES.md has the open questions and the finer rules.
     kit/bin/with-database tmp/main &
 
 That serves http://127.0.0.1:8080 on a development database, and needs Postgres 14 or later to be
-installed. In production, set `DATABASE_URL` and run the program itself. It creates its own tables,
-and several copies may share them if they have the same `TIME_ZONE` (UTC by default). `HOST` and
-`PORT` say where to listen, and `HOSTS` lists the names that it answers to.
+installed. In production, set `DATABASE_URL` to a UTF8 database and run the program itself. It
+creates its own tables, and several copies may share them if they have the same `TIME_ZONE` (UTC by
+default). `HOST` and `PORT` say where to listen, and `HOSTS` lists the names that it answers to.
 
 On an empty database, this takes one lot from its arrival to its recall:
 
@@ -73,6 +73,9 @@ reaches only their own pantry and its claims, and gets 404 for another's.
 | `GET /healthz` | no token needed | |
 
 - A list has up to 100 `items`. If it has a `next`, pass that as `?after=` to get more.
+- A search ignores case and accents, so `jalapeno` and `JALAPEÑO` find the same lots. That covers
+  Latin letters that Unicode splits into a plain letter and marks, such as é, ñ and ệ. Others, such
+  as ø, ł, đ and ß, don't match o, l, d and ss. Names are shown as they were recorded.
 - A refused claim, pickup or cancellation gets 409, with the `code` `recalled`, `not_enough_stock`,
   `over_share`, `over_claim` or `nothing_waiting`.
 - Send an `Idempotency-Key` header with a lot, a claim or a pickup, so that a retry within a day

@@ -210,5 +210,16 @@ pub Migrations is db.Schema {
     ),
     db_rules.on_update("later_reason_is_final", "later_reason", "false"),
     db_rules.on_delete("later_reason_is_kept", "later_reason", "false"),
+    // Splits off each letter's marks, drops the accents, and joins what's left. Most names are
+    // ASCII, and passing over those makes a search several times faster.
+    db.step(
+      "create_without_accents",
+      """
+        create function without_accents(words text) returns text
+        language sql immutable parallel safe
+        return case when octet_length(words) = length(words) then words
+          else normalize(regexp_replace(normalize(words, nfd), '[\\u0300-\\u036f]', '', 'g'), nfc) end
+        """,
+    ),
   ]
 }

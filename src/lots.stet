@@ -49,7 +49,12 @@ fn list_lots(_: User, edit tx: Tx, filter: Filter, paging: Paging) -> Page<Lot> 
   if filter.available { rows = rows.where("cases_left > 0 and recalled_at is null") }
   if filter.search is some(words) {
     pattern = "%{db.escape_like(words)}%"
-    rows = rows.where("(product ilike {pattern} or source ilike {pattern})")
+
+    // In a subquery, the pattern loses its accents once, and not again for each lot.
+    rows = rows.where("""
+      (without_accents(product) ilike (select without_accents({pattern}))
+        or without_accents(source) ilike (select without_accents({pattern})))
+      """)
   }
 
   tx.page<Lot>(rows, "id desc", paging.page())

@@ -116,6 +116,12 @@ test "a lot that an older build recalled lists its one reason, and can get more"
   })
 }
 
+test "a lot that an older build recorded is found without its accent" {
+  with_old_lots(() => {
+    expect admin().get("/lots?search=jalapeno").int_at("items.0.id") == 2
+  })
+}
+
 test "the list has each pantry that claimed the lot, with those that hold the most first" {
   with_server(() => {
     bank = FoodBank()
