@@ -4,7 +4,7 @@ import tasks
 import server/scenarios
 import ./scene {
   FoodBank, add_manager, cancel, claim_cases, fake_keys, outcome, pick_up, queue_for_lot,
-  reasons_in, recall, set_share, with_server,
+  reasons_in, recall, set_share, time_in, with_server,
 }
 
 with scenarios
@@ -95,6 +95,23 @@ test "a claim that races a recall is saved before it, or refused" {
     left = recalled.int_at("cases_left")
     expect (claimed == "ok" and left == 3) or (claimed == "recalled" and left == 5)
     expect bank.cases_left(lot) == left
+  })
+}
+
+test "a recall isn't dated before a claim or a pickup that overtook it" {
+  is_pickup = each(false, true)
+  with_server(() => {
+    bank = FoodBank()
+    (north, lot) = (bank.add_pantry("North", share: 9000), bank.add_lot(5))
+    id = north.reserve(lot, 3)
+
+    (recalled, other) = bank.overtake_recall(lot, () => {
+      if is_pickup { pick_up(bank.warehouse, id, 1) } else { claim_cases(north.manager, lot, 1) }
+    })
+
+    expect other.status() == 201
+    expect time_in(recalled, "recalled_at")
+      >= time_in(other, if is_pickup { "collected_at" } else { "claimed_at" })
   })
 }
 

@@ -143,6 +143,31 @@ pub fn queue_for_lot(lot_id: Int, act: concurrent fn(Int) -> Text) -> List<Text>
   outcomes
 }
 
+// Has the coordinator's recall begin its transaction, and holds it up at the check of their token,
+// before it reaches the lot, while `overtake` runs. Returns the recall's reply and then the other.
+pub fn FoodBank.overtake_recall(
+  self,
+  lot_id: Int,
+  overtake: concurrent fn() -> Reply,
+) -> (Reply, Reply) {
+  id = @coordinator.get("/me").int_at("id")
+  (_, recalled, other) = tasks.all(
+    () => hold_locks("select pg_advisory_xact_lock(hashtextextended('token', {id}))", 500ms),
+    () => {
+      wait(100ms)
+      recall(@coordinator, lot_id)
+    },
+    () => {
+      wait(200ms)
+      overtake()
+    },
+  )
+
+  (recalled, other)
+}
+
+pub fn time_in(reply: Reply, path: Str) -> Moment { json.decode<Moment>(reply.json_at(path)) }
+
 pub fn hold_lot(id: Int, duration: Duration) {
   hold_locks("select id from lot where id = {id} for update", duration)
 }
