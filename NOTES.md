@@ -36,6 +36,7 @@ The brief doesn't settle these. Each says what the service does until the owner 
 10. **No reason for a recall is lost once it has been answered with 200,** even when two arrive at
     once.
 11. **A recall's time is never earlier than that of a claim or a pickup of its lot.**
+12. **A pickup is saved with the account that recorded it.**
 
 ## Other rules
 - Every signed-in user sees every lot, with how many cases are left and why it was recalled.

@@ -1,11 +1,13 @@
 // README.md's table of who may use each route, tried as every role, and as each loses its token.
 import keys
+import sql
 import tasks
 import server/scenarios { TestClient, anonymous, wait }
 import server/test_db
 import ./access { Role }
 import ./scene {
-  FoodBank, add_staff, admin, fake_keys, hold_locks, lot_body, pantry_body, with_server,
+  FoodBank, add_manager, add_staff, admin, cancel, claim_cases, fake_keys, hold_locks, lot_body,
+  pantry_body, pick_up, recall, with_server,
 }
 
 with scenarios
@@ -78,6 +80,38 @@ test "each role can do its own job, and no other" {
         expect job.status_for(client) == 403
       }
     }
+  })
+}
+
+// The query selects one account's id from each row.
+fn expect_accounts(query: Sql, clients: [TestClient]) {
+  expect test_db.rows(query).map(row => row[0]?.to_int() else panic("the row has no account"))
+    == clients.map(client => client.get("/me").int_at("id"))
+}
+
+test "each record is saved with the account that made it" {
+  with_server(() => {
+    bank = FoodBank()
+    north = bank.add_pantry("North", share: 9000)
+    dock = [bank.warehouse, add_staff("will", "warehouse")]
+    managers = [north.manager, add_manager("deputy", north.id)]
+
+    // Colleagues take turns, so an account that's copied from the lot or the claim is noticed.
+    for (one, other) in [(0, 1), (1, 0)] {
+      lot = dock[one].post("/lots", lot_body("Rice", 5, 1000)).int_at("id")
+      id = claim_cases(managers[one], lot, 2).int_at("id")
+      _ = pick_up(dock[other], id, 1)
+      _ = cancel(managers[other], id)
+      _ = recall(dock[other], lot, "Glass")
+      _ = recall([bank.coordinator, admin()][one], lot, "Listeria")
+    }
+
+    expect_accounts("select recorded_by from lot order by id", dock)
+    expect_accounts("select claimed_by from claim order by id", managers)
+    expect_accounts("select recorded_by from pickup order by id", dock.reversed())
+    expect_accounts("select canceled_by from claim order by id", managers.reversed())
+    expect_accounts("select recalled_by from lot order by id", dock.reversed())
+    expect_accounts("select given_by from later_reason order by id", [bank.coordinator, admin()])
   })
 }
 
