@@ -1,27 +1,11 @@
 # Notes
 
 ## Open questions
-The brief doesn't settle these. Each says what the service does until the owner decides.
-- **Are a manager's "own claims" their pantry's, or only those that they made?** Their pantry's,
-  since a pantry's managers spend one share and cover for each other.
-- **Who may recall a lot?** Any of the food bank's staff, so that a recall never waits for the right
-  person. It can't be undone, even if it was a mistake.
-- **Can a lot be corrected, after a miscount or for spoiled cases?** No. Record extra cases as
-  another lot. The only way to withdraw cases is to recall the whole lot. That marks safe food as
-  unsafe, and gives back the share that pantries spent on it. Nor can a pickup be corrected.
-- **What of cases that left the dock just before a recall, and weren't yet recorded?** Their pickup is
-  refused, so the recall list has the pantry, but shows those cases as waiting. Record a pickup before
-  handing it over, and phone everyone on the list. The alternative is to let staff record one late.
-- **Should there be a limit on how many claims a pantry makes?** There's none, and canceled claims are
-  kept. So a client that claims and cancels in a loop for hours slows everyone. With 200,000 in one
-  week, and that client still busy, others' claims and recalls took up to 2 s in place of 0.02 s.
-  Revoking its token stops it. A cap on each pantry's claims in a week would prevent it.
-- **May a manager tell how busy other pantries are?** Yes. Ids count up across all pantries, so they
-  show how many claims and pickups others have made, but not whose. Random ids would hide that count.
+None.
 
 ## Rules that must always hold
-1. **A case is never promised twice.** A lot's claims never add up to more than it had, even when
-   several people claim the last cases at once.
+1. **Each case of a lot is exactly one of unclaimed, waiting, collected or written off.** So it's never
+   promised twice, even when claims and write-offs for the last cases arrive at once.
 2. **No claim takes a pantry over its share for the week,** even when its managers claim at once.
 3. **Once a lot is recalled, nobody can claim it or collect it.** It changes only by gaining reasons.
 4. **The recall list names every pantry that ever claimed or collected the lot,** with how much it
@@ -31,20 +15,28 @@ The brief doesn't settle these. Each says what the service does until the owner 
 6. **A manager sees and changes only their own pantry's claims,** and nobody does another role's job.
 7. **A lot stays as it was recorded.** Its product, source, case weight and number of cases never
    change.
-8. **A lot, a claim or a pickup that's retried with its key within a day is recorded once.**
+8. **A lot, a claim, a pickup or a write-off that's retried with its key within a day is recorded
+   once.**
 9. **Once the admin is told that a token is replaced or revoked, nothing more is saved with it.**
 10. **No reason for a recall is lost once it has been answered with 200,** even when two arrive at
     once.
 11. **A recall's time is never earlier than that of a claim or a pickup of its lot.**
 12. **A pickup is saved with the account that recorded it.**
+13. **A write-off takes only unclaimed cases of a lot that isn't recalled, and is final.** It changes
+    no claim, share or recipient.
 
 ## Other rules
-- Every signed-in user sees every lot, with how many cases are left and why it was recalled.
+- A manager's own claims are their pantry's, whichever of its managers made them.
+- A recall is final. A pickup can't be corrected, or recorded after a recall. Extra cases are recorded
+  as another lot.
+- There's no cap on the number of claims, and ids count up across all pantries.
+- Every signed-in user sees every lot, with how many cases are left or written off, and why it was
+  recalled. Only staff see why cases were written off.
 - A share takes effect at once, and stands every week until it's changed. A new pantry's is zero.
 - If a share is lowered below what the pantry has claimed that week, those claims stand, and it can
   make no more.
-- A claim is granted whole or not at all. If it fits neither the stock nor the share, the refusal
-  names the stock.
+- A claim or a write-off is taken whole or not at all. If a claim fits neither the stock nor the
+  share, the refusal names the stock.
 - A claim counts against the week in which it was made, whenever it's collected. It never expires.
   One that's still waiting for its lot as the week turns counts against the week that's ending.
 - Reasons for a recall that differ at all, even in case, spaces or accents, are both listed.
@@ -59,4 +51,4 @@ The brief doesn't settle these. Each says what the service does until the owner 
   managers' tokens. An account's role and pantry don't change, so add another account for that.
 - Two pantries can't have exactly the same name. A phone number may have any form that has a digit.
 - Weights are whole grams. A lot has up to 1,000,000 cases of up to 10 tonnes each, and a share is up
-  to a million tonnes. A name has up to 200 characters, and a recall's reason up to 2,000.
+  to a million tonnes. A name has up to 200 characters, and any reason up to 2,000.
