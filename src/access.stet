@@ -144,6 +144,8 @@ pub Warehouse is verbs.Caller<Credential> {
   }
 }
 
+pub fn Warehouse.as_staff(self) -> Staff { Staff { user: @user } }
+
 pub check Coordinator {}
 
 pub Coordinator is verbs.Caller<Credential> {
@@ -306,3 +308,22 @@ pub fn visible_pickups(user: User) -> sql.Rows<Pickups> {
 
 // package.stet lets only ledger.stet call this.
 pub fn pickups_for_ledger(_: Warehouse) -> sql.Writable<Pickups, sql.Everyone> { Pickups.rows() }
+
+pub type WriteOffs {}
+
+WriteOffs is tables.Shared {
+  name = "write_off"
+  fixed = ["lot_id", "cases", "reason"]
+}
+
+pub WriteOffs is row_ids.Table {
+  Key = Int
+  fn column() -> row_ids.Column { WriteOffs.whole().ids_in("id") }
+}
+
+pub fn write_offs(_: Staff) -> sql.Rows<WriteOffs> { WriteOffs.rows().read_only() }
+
+// package.stet lets only ledger.stet call this.
+pub fn write_offs_for_ledger(_: Warehouse) -> sql.Writable<WriteOffs, sql.Everyone> {
+  WriteOffs.rows()
+}

@@ -6,7 +6,7 @@ import server/scenarios
 import server/test_db
 import ./scene {
   FoodBank, add_manager, add_staff, admin, cancel, fake_keys, pantry_body, pick_up, recall,
-  with_server,
+  with_server, write_off,
 }
 
 with scenarios
@@ -24,6 +24,7 @@ fn set_up_pantry(name: Str) -> Customer {
   _ = cancel(pantry.manager, pantry.reserve(lot, 1))
   _ = pantry.reserve(unsafe_lot, 1)
   _ = recall(bank.warehouse, unsafe_lot)
+  for _ in 0..2 { _ = write_off(bank.warehouse, lot, 1) }
 
   leaver = add_manager("{name}'s deputy", pantry.id)
   leaver_id = leaver.get("/me").int_at("id")
@@ -35,18 +36,20 @@ fn set_up_pantry(name: Str) -> Customer {
       "POST PUT /pantries/*",
       "POST /lots/*",
       "GET /lots/:id/recipients",
+      "GET /lots/:id/write-offs",
       "POST /claims/:id/pickups",
     ],
     never_changes: [
       ([pantry.manager, bank.warehouse], "select * from share"),
       ([pantry.manager, bank.coordinator], "select * from pickup"),
+      ([pantry.manager, bank.coordinator], "select * from write_off"),
     ],
     // These cover a route that's added later, until it's listed as part of someone's job.
     refused: [
       (pantry.manager, "POST PUT PATCH DELETE /* except /claims /claims/:id/cancel"),
       (
         bank.warehouse,
-        "POST PUT PATCH DELETE /* except /lots /lots/:id/recall /claims/:id/cancel /claims/:id/pickups",
+        "POST PUT PATCH DELETE /* except /lots /lots/:id/recall /lots/:id/write-offs /claims/:id/cancel /claims/:id/pickups",
       ),
       (
         bank.coordinator,

@@ -87,3 +87,15 @@ pub fn cancel_refusal(held: Held) -> Refusal? {
   if held.waiting_cases == 0 { return :nothing_waiting }
   none
 }
+
+pub fn write_off_refusal(stock: Stock, cases: Cases) -> Refusal? {
+  claim (result is none) == (not stock.is_recalled and cases <= stock.cases_left)
+  claim (result is some(:recalled)) == stock.is_recalled
+  claim if not stock.is_recalled and result is some(refusal) {
+    refusal == :not_enough_stock(stock.cases_left)
+  }
+
+  if stock.is_recalled { return :recalled }
+  if cases > stock.cases_left { return :not_enough_stock(stock.cases_left) }
+  none
+}

@@ -221,5 +221,42 @@ pub Migrations is db.Schema {
           else normalize(regexp_replace(normalize(words, nfd), '[\\u0300-\\u036f]', '', 'g'), nfc) end
         """,
     ),
+    // An older build couldn't account for these cases, so it would refuse to send the recall list.
+    db.step(
+      "create_write_off",
+      """
+        alter table lot add written_off_cases bigint not null default 0;
+        create table write_off (
+          id bigserial primary key,
+          lot_id bigint not null references lot,
+          cases bigint not null check (cases > 0),
+          reason text not null,
+          written_off_by bigint not null references account,
+          written_off_at timestamptz not null default clock_timestamp());
+        create index write_off_by_lot on write_off (lot_id, id)
+        """,
+    ).block_rollback(),
+    // A write-off has to be counted in its lot's row, which a recall freezes.
+    db_rules.always(
+      "write_offs_add_up",
+      "lot",
+      """
+        written_off_cases = (
+          select coalesce(sum(write_off.cases), 0) from write_off where write_off.lot_id = lot.id)
+        """,
+    ),
+    // This takes the place of stock_adds_up, and comes first so that one of them always holds.
+    db_rules.always(
+      "cases_add_up",
+      "lot",
+      """
+        cases - cases_left - written_off_cases = (
+          select coalesce(sum(claim.cases - claim.canceled_cases), 0) from claim
+          where claim.lot_id = lot.id)
+        """,
+    ),
+    db_rules.drop("stock_adds_up"),
+    db_rules.on_update("write_off_is_final", "write_off", "false"),
+    db_rules.on_delete("write_off_is_kept", "write_off", "false"),
   ]
 }

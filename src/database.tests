@@ -67,7 +67,7 @@ fn whole_pickup(claim_id: Int, cases: Int) -> Text {
 test "the database refuses a claim past the stock or the share" {
   with_history(() => {
     expect whole_claim(lot_id: 1, pantry_id: 2, cases: 4) == "stock_in_range"
-    expect verdict([insert_claim(lot_id: 1, pantry_id: 2, cases: 1)]) == "stock_adds_up"
+    expect verdict([insert_claim(lot_id: 1, pantry_id: 2, cases: 1)]) == "cases_add_up"
     expect whole_claim(lot_id: 1, pantry_id: 1, cases: 3) == "claim_fits_share"
     expect whole_claim(lot_id: 1, pantry_id: 1, cases: 2) == "saved"
   })
@@ -185,5 +185,47 @@ test "the database keeps each reason for a recall" {
     expect verdict(["delete from later_reason"]) == "later_reason_is_kept"
     expect verdict(["update lot set recall_reason = 'Dents' where id = 2"])
       == "recalled_lot_is_frozen"
+  })
+}
+
+fn count_write_off(lot_id: Int, cases: Int) -> Sql {
+  """
+    update lot
+    set cases_left = cases_left - {cases}, written_off_cases = written_off_cases + {cases}
+    where id = {lot_id}
+    """
+}
+
+fn insert_write_off(lot_id: Int, cases: Int) -> Sql {
+  """
+    insert into write_off (lot_id, cases, reason, written_off_by)
+    values ({lot_id}, {cases}, 'Mold', 1)
+    """
+}
+
+fn whole_write_off(lot_id: Int, cases: Int) -> Text {
+  verdict([count_write_off(lot_id, cases), insert_write_off(lot_id, cases)])
+}
+
+test "the database refuses a write-off that's uncounted, or of claimed or recalled cases" {
+  with_history(() => {
+    expect whole_write_off(lot_id: 1, cases: 4) == "stock_in_range"
+    expect whole_write_off(lot_id: 2, cases: 1) == "recalled_lot_is_frozen"
+    expect verdict([insert_write_off(lot_id: 1, cases: 1)]) == "write_offs_add_up"
+    expect verdict([count_write_off(lot_id: 1, cases: 1)]) == "write_offs_add_up"
+    expect verdict([
+      "update lot set written_off_cases = 1 where id = 1",
+      insert_write_off(lot_id: 1, cases: 1),
+    ]) == "cases_add_up"
+    expect whole_write_off(lot_id: 1, cases: 3) == "saved"
+  })
+}
+
+test "the database keeps a write-off final" {
+  with_history(() => {
+    expect whole_write_off(lot_id: 1, cases: 1) == "saved"
+    expect verdict(["update write_off set reason = 'Dents'"]) == "write_off_is_final"
+    expect verdict([count_write_off(lot_id: 1, cases: -1), "delete from write_off"])
+      == "write_off_is_kept"
   })
 }

@@ -5,6 +5,10 @@ import server/owned
 pub type Name = Text
   where it.char_count() <= 200 and not unicode.trim(it).is_empty(), "must have 1 to 200 characters"
 
+pub type Reason = Text
+  where it.char_count() <= 2000 and not unicode.trim(it).is_empty(),
+    "must have 1 to 2000 characters"
+
 // These limits are far above any real delivery. They keep every weight exact in any JSON reader.
 pub type Cases = Int where 1 <= it <= 1_000_000
 pub type CaseGrams = Int where 1 <= it <= 10_000_000

@@ -107,6 +107,25 @@ pub fn cancel(edit tx: Tx, user: User, claim_id: Int, held: Held) {
     """)
 }
 
+// Returns the new write-off's id.
+pub fn add_write_off(edit tx: Tx, staff: Warehouse, lot_id: Int, cases: Cases, reason: Str) -> Int {
+  // It takes the cases from the lot once, and adds one row.
+  claim if succeeds {
+    Tx.must_change.calls.size == 1 and Tx.execute_one.calls.size == 1
+  }
+
+  tx.must_change("""
+    update {access.lots_for_ledger()}
+    set cases_left = cases_left - {cases}, written_off_cases = written_off_cases + {cases}
+    where id = {lot_id}
+    """)
+
+  row.required(tx.execute_one<Int>("""
+    insert into {access.write_offs_for_ledger(staff)} (lot_id, cases, reason, written_off_by)
+    values ({lot_id}, {cases}, {reason}, {staff.user.account.id}) returning id
+    """))
+}
+
 // The time isn't now(), which is when the transaction began. That may be before a claim that it
 // waited for, which would then seem to have followed the recall.
 pub fn recall(edit tx: Tx, staff: Staff, lot_id: Int, reason: Str) {

@@ -22,7 +22,8 @@ pub data Lot is Json, Row {
   source: Text,
   case_grams: Int,
   cases: Int,
-  cases_left: Int,  // not yet claimed
+  cases_left: Int,  // neither claimed nor written off
+  written_off_cases: Int,
   recorded_at: Moment,
   recalled_at: Moment?,
   recall_reason: Text?,
@@ -31,7 +32,7 @@ pub data Lot is Json, Row {
 
 fn lots_with_reasons() -> sql.Rows<Lot> {
   """
-    select id, product, source, case_grams, cases, cases_left, recorded_at,
+    select id, product, source, case_grams, cases, cases_left, written_off_cases, recorded_at,
       recalled_at, recall_reason,
       array_remove(array[recall_reason], null) || array(
         select reason from {access.later_reasons()}

@@ -24,12 +24,14 @@ import ./pickups
 import ./recalls
 import ./shares
 import ./weeks
+import ./write_offs
 
 // Only these functions write to the database, so no route can go around the claims below.
 claim never uses Db.write except [
   ledger.add_claim,
   ledger.add_pickup,
   ledger.cancel,
+  ledger.add_write_off,
   ledger.recall,
   ledger.add_reason,
   accounts.add_account,
@@ -83,6 +85,14 @@ claim before ledger.cancel(_, _, claim_id, canceled) inside db.change {
   }
 }
 
+// No route writes off cases unless it has locked their lot, and found that it isn't recalled and
+// that nobody has claimed them.
+claim before ledger.add_write_off(_, _, lot_id, cases, _) inside db.change {
+  any ledger.lock_lot(_, locked_id) returned stock {
+    locked_id == lot_id and not stock.is_recalled and cases <= stock.cases_left
+  }
+}
+
 // No route recalls a lot unless it has locked it, and found that there's no recall to overwrite.
 claim before ledger.recall(_, _, lot_id, _) inside db.change {
   any ledger.lock_lot(_, locked_id) returned stock { locked_id == lot_id and not stock.is_recalled }
@@ -102,6 +112,7 @@ spec fn reading_is_unspent() -> Bool {
     and not ledger.add_claim called
     and not ledger.add_pickup called
     and not ledger.cancel called
+    and not ledger.add_write_off called
     and not ledger.recall called
     and not ledger.add_reason called
 }
@@ -111,6 +122,7 @@ spec fn reading_is_unspent() -> Bool {
 claim before ledger.add_claim inside claims.make_claim { reading_is_unspent() }
 claim before ledger.add_pickup inside pickups.record_pickup { reading_is_unspent() }
 claim before ledger.cancel inside claims.cancel_claim { reading_is_unspent() }
+claim before ledger.add_write_off inside write_offs.record_write_off { reading_is_unspent() }
 claim before ledger.recall inside recalls.recall_lot { reading_is_unspent() }
 claim before ledger.add_reason inside recalls.recall_lot { reading_is_unspent() }
 
@@ -122,6 +134,7 @@ fn add_routes(edit router: http.Router<access.Credential>) {
   shares.add_routes(edit router)
   claims.add_routes(edit router)
   pickups.add_routes(edit router)
+  write_offs.add_routes(edit router)
   router.health("/healthz", () => true)
 }
 

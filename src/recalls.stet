@@ -1,12 +1,12 @@
 // Staff recall a lot that's unsafe, and ask who has it.
 import json { Json }
 import sql { Row }
-import unicode
 import server/db { Tx }
 import server/http
 import server/row
 import server/verbs { Verbs }
 import ./access { Staff }
+import ./fields { Reason }
 import ./ledger
 import ./lots { Lot }
 
@@ -14,10 +14,6 @@ pub fn add_routes(edit router: http.Router<access.Credential>) {
   router.change("POST /lots/:id/recall", recall_lot)
   router.query("GET /lots/:id/recipients", list_recipients)
 }
-
-type Reason = Text
-  where it.char_count() <= 2000 and not unicode.trim(it).is_empty(),
-    "must have 1 to 2000 characters"
 
 data Recall is Json { reason: Reason }
 
@@ -79,10 +75,11 @@ fn list_recipients(staff: Staff, edit tx: Tx, id: Int) -> RecallList {
     }
   }
 
-  // Nor is one that misses a case. Each is on offer, or is listed as collected or waiting.
+  // Nor is one that misses a case. Each is unclaimed, written off, or listed as collected or
+  // waiting.
   claim if succeeds {
     result.recipients.sum(recipient => recipient.collected_cases + recipient.waiting_cases)
-      == result.lot.cases - result.lot.cases_left
+      == result.lot.cases - result.lot.cases_left - result.lot.written_off_cases
   }
 
   lot = lots.find(edit tx, id)
@@ -102,7 +99,8 @@ fn list_recipients(staff: Staff, edit tx: Tx, id: Int) -> RecallList {
 
   // All three reads see one moment, so only a bug can make them disagree. Staff would trust a short
   // list and stop phoning, where an error gets noticed.
-  if not is_complete(recipients, claimants(edit tx, staff, id), lot.cases - lot.cases_left) {
+  promised_cases = lot.cases - lot.cases_left - lot.written_off_cases
+  if not is_complete(recipients, claimants(edit tx, staff, id), promised_cases) {
     panic("the recall list doesn't agree with its lot's claims")
   }
 

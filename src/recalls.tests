@@ -6,7 +6,7 @@ import ./database
 import ./main
 import ./scene {
   FoodBank, admin, cancel, fake_keys, pantry_body, pick_up, reasons_in, recall, set_share,
-  with_server,
+  with_server, write_off,
 }
 
 with scenarios
@@ -119,6 +119,16 @@ test "a lot that an older build recalled lists its one reason, and can get more"
 test "a lot that an older build recorded is found without its accent" {
   with_old_lots(() => {
     expect admin().get("/lots?search=jalapeno").int_at("items.0.id") == 2
+  })
+}
+
+test "a lot that an older build recorded has no cases written off, and can have some" {
+  with_old_lots(() => {
+    for id in [1, 2] {
+      expect admin().get("/lots/{id}").int_at("written_off_cases") == 0
+    }
+
+    expect write_off(FoodBank().warehouse, 2, 5).status() == 201
   })
 }
 

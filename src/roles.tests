@@ -7,7 +7,7 @@ import server/test_db
 import ./access { Role }
 import ./scene {
   FoodBank, add_manager, add_staff, admin, cancel, claim_cases, fake_keys, hold_locks, lot_body,
-  pantry_body, pick_up, recall, with_server,
+  pantry_body, pick_up, recall, with_server, write_off,
 }
 
 with scenarios
@@ -41,6 +41,8 @@ fn jobs() -> List<Job> {
     Job("GET /claims/1/pickups", everyone),
     Job("POST /claims/1/pickups", [:warehouse], `{"cases":1}`),
     Job("POST /claims/1/cancel", everyone),
+    Job("GET /lots/1/write-offs", staff),
+    Job("POST /lots/1/write-offs", [:warehouse], `{"cases":1,"reason":"Mold"}`),
     Job("GET /lots/1/recipients", staff),
     Job("POST /lots/1/recall", staff, `{"reason":"Glass"}`),
   ]
@@ -102,6 +104,7 @@ test "each record is saved with the account that made it" {
       id = claim_cases(managers[one], lot, 2).int_at("id")
       _ = pick_up(dock[other], id, 1)
       _ = cancel(managers[other], id)
+      _ = write_off(dock[other], lot, 1)
       _ = recall(dock[other], lot, "Glass")
       _ = recall([bank.coordinator, admin()][one], lot, "Listeria")
     }
@@ -110,6 +113,7 @@ test "each record is saved with the account that made it" {
     expect_accounts("select claimed_by from claim order by id", managers)
     expect_accounts("select recorded_by from pickup order by id", dock.reversed())
     expect_accounts("select canceled_by from claim order by id", managers.reversed())
+    expect_accounts("select written_off_by from write_off order by id", dock.reversed())
     expect_accounts("select recalled_by from lot order by id", dock.reversed())
     expect_accounts("select given_by from later_reason order by id", [bank.coordinator, admin()])
   })
@@ -136,7 +140,8 @@ fn saved_rows() -> List<List<Text?>> {
   test_db.rows("""
     select pantry::text from pantry union select share::text from share
     union select lot::text from lot union select claim::text from claim
-    union select pickup::text from pickup order by 1
+    union select pickup::text from pickup union select write_off::text from write_off
+    union select later_reason::text from later_reason order by 1
     """)
 }
 

@@ -111,6 +111,11 @@ pub fn cancel(client: TestClient, claim_id: Int) -> Reply {
   client.post("/claims/{claim_id}/cancel", "")
 }
 
+pub fn write_off(client: TestClient, lot_id: Int, cases: Int, reason: Str = "Crushed") -> Reply {
+  body = json.object().put("cases", cases).put("reason", reason)
+  client.post("/lots/{lot_id}/write-offs", body.finish())
+}
+
 // Returns "ok", or the code of a 409.
 pub fn outcome(reply: Reply) -> Text {
   if reply.status() is 200 | 201 { return "ok" }
