@@ -5,7 +5,7 @@ import tasks
 import server/scenarios { day, move_clock }
 import ./scene {
   FoodBank, Pantry, cancel, claim_cases, fake_keys, listed, outcome, pick_up, queue_for_lot, recall,
-  reasons_in, set_share, with_server,
+  reasons_in, set_share, with_server, write_off,
 }
 
 with scenarios
@@ -26,6 +26,7 @@ type Step =
   | reserve(pantry: Index, lot: Index, cases: Few)
   | collect(which: Recent, cases: Few)
   | give_up(which: Recent)
+  | spoil(lot: Index, cases: Few)
   | change_share(pantry: Index, kilograms: Few)
   | recall_lot(lot: Index, danger: Danger)
   | next_week
@@ -46,6 +47,7 @@ data Model {
   shares: List<Int> = [first_share, first_share],
   reasons: List<List<Text>> = [[], []],
   entries: List<Entry> = [],
+  write_offs: List<List<Int>> = [[], []],
 }
 
 fn Entry.waiting(self) -> Int { @cases - @collected - @canceled }
@@ -53,7 +55,9 @@ fn Entry.waiting(self) -> Int { @cases - @collected - @canceled }
 fn Model.is_recalled(self, lot: Index) -> Bool { not @reasons[lot].is_empty() }
 
 fn Model.cases_left(self, lot: Index) -> Int {
-  lot_cases - @entries.filter(entry => entry.lot == lot).sum(entry => entry.cases - entry.canceled)
+  lot_cases
+    - @write_offs[lot].sum()
+    - @entries.filter(entry => entry.lot == lot).sum(entry => entry.cases - entry.canceled)
 }
 
 fn Model.used_grams(self, pantry: Index) -> Int {
@@ -85,6 +89,13 @@ fn Model.give_up(edit self, at: Int) -> Text {
   "ok"
 }
 
+fn Model.spoil(edit self, lot: Index, cases: Int) -> Text {
+  if @is_recalled(lot) { return "recalled" }
+  if cases > @cases_left(lot) { return "not_enough_stock" }
+  @write_offs[lot].push(cases)
+  "ok"
+}
+
 // Returns the place of a recent claim, or none if there aren't that many.
 fn Model.find(self, which: Recent) -> Size? { Size.of(@entries.size - 1 - which) }
 
@@ -94,6 +105,7 @@ fn Model.apply(edit self, step: Step, seen: Model) -> Text {
     :reserve(pantry, lot, cases) => return @reserve(pantry, lot, cases)
     :collect(which, cases) => return @collect(seen.find(which) else return "skipped", cases)
     :give_up(which) => return @give_up(seen.find(which) else return "skipped")
+    :spoil(lot, cases) => return @spoil(lot, cases)
     :change_share(pantry, kilograms) => @shares[pantry] = kilograms * 1000
     :recall_lot(lot, danger) => _ = @reasons[lot].push_unique(danger.name)
     :next_week => @week += 1
@@ -115,6 +127,7 @@ fn send(step: Step, seen: Model, bank: FoodBank, pantries: [Pantry]) -> Text {
       at = seen.find(which) else return "skipped"
       cancel(pantries[seen.entries[at].pantry].manager, at + 1)
     }
+    :spoil(lot, cases) => write_off(bank.warehouse, lot + 1, cases)
     :change_share(pantry, kilograms) => set_share(bank.coordinator, pantry + 1, kilograms * 1000)
     :recall_lot(lot, danger) => recall(bank.warehouse, lot + 1, danger.name)
     :next_week => {
@@ -127,6 +140,7 @@ fn send(step: Step, seen: Model, bank: FoodBank, pantries: [Pantry]) -> Text {
 fn compare_lot(model: Model, bank: FoodBank, lot: Index) {
   list = bank.warehouse.get("/lots/{lot + 1}/recipients")
   expect list.int_at("lot.cases_left") == model.cases_left(lot)
+  expect list.int_at("lot.written_off_cases") == model.write_offs[lot].sum()
   expect reasons_in(list, "lot.recall_reasons") == model.reasons[lot]
 
   entries = model.entries.filter(entry => entry.lot == lot)
@@ -148,7 +162,7 @@ fn Model.ids_where(self, wanted: fn(Entry) -> Bool) -> List<Int> {
   List.filled_by(@entries.size, at => at + 1).filter(id => wanted(@entries[id - 1])).reversed()
 }
 
-fn compare_claims(model: Model, bank: FoodBank, pantries: [Pantry]) {
+fn compare_lists(model: Model, bank: FoodBank, pantries: [Pantry]) {
   expect listed(bank.warehouse, "/claims?waiting=true")
     == model.ids_where(entry => entry.waiting() > 0 and not model.is_recalled(entry.lot))
 
@@ -157,6 +171,8 @@ fn compare_claims(model: Model, bank: FoodBank, pantries: [Pantry]) {
       == model.ids_where(entry => entry.lot == index)
     expect listed(pantries[index].manager, "/claims")
       == model.ids_where(entry => entry.pantry == index)
+    expect listed(bank.warehouse, "/lots/{index + 1}/write-offs", "cases")
+      == model.write_offs[index]
   }
 
   for at, entry in model.entries {
@@ -194,7 +210,7 @@ fn play(steps: [Step], finish: fn(Model, FoodBank, [Pantry])) {
 test "the server agrees with a plain model" (first: Few, second: Few, steps: Steps) {
   set_time_limit(5m)
   opening: List<Step> = [:reserve(0, 0, first), :reserve(1, 0, second), :reserve(0, 1, 1)]
-  play(opening + steps, compare_claims)
+  play(opening + steps, compare_lists)
 }
 
 // North has claimed three of the first lot's six cases, with half of its share. Each of these can
@@ -206,6 +222,7 @@ const rivals: List<Step> = [
   :reserve(1, 0, 2),
   :collect(0, 2),
   :give_up(0),
+  :spoil(0, 2),
   :change_share(0, 4),
   :recall_lot(0, :listeria),
   :recall_lot(0, :glass),

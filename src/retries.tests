@@ -1,17 +1,17 @@
-// A lot, a claim or a pickup that's sent again with its Idempotency-Key is recorded once.
+// A lot, claim, pickup or write-off that's sent again with its Idempotency-Key is recorded once.
 import keys
 import tasks
 import server/scenarios { Reply, TestClient, kill, move_clock, start }
 import server/test_db
 import ./scene {
   FoodBank, Pantry, admin, claim_cases, fake_keys, lot_body, pick_up, recall, with_server,
-  with_token,
+  with_token, write_off,
 }
 
 with scenarios
 with Keys, keys.KeyChecks = fake_keys()
 
-type Write = new_lot | new_claim | new_pickup
+type Write = new_lot | new_claim | new_pickup | new_write_off
 
 // Lot 1 and claim 1 have room for each write many times over, so only its key can stop a second.
 fn with_room(scene: fn(FoodBank, Pantry)) {
@@ -29,6 +29,7 @@ fn Write.send(self, bank: FoodBank, pantry: Pantry, key: Str = "k") -> Reply {
     :new_lot => warehouse.post("/lots", lot_body("Rice", 2, 1000))
     :new_claim => claim_cases(pantry.manager.with_header("idempotency-key", key), 1, 2)
     :new_pickup => pick_up(warehouse, 1, 2)
+    :new_write_off => write_off(warehouse, 1, 2)
   }
 }
 
@@ -37,6 +38,7 @@ fn Write.times_saved(self) -> Int {
     :new_lot => test_db.rows("select id from lot where cases = 2").size
     :new_claim => test_db.rows("select id from claim where cases = 2").size
     :new_pickup => test_db.rows("select id from pickup where cases = 2").size
+    :new_write_off => test_db.rows("select id from write_off where cases = 2").size
   }
 }
 
@@ -74,8 +76,8 @@ test "whatever fails, a claim that's sent again with its key is made once" {
   })
 }
 
-test "whatever fails, a lot or a pickup that's sent again with its key is recorded once" {
-  write = each(Write.new_lot, :new_pickup)
+test "whatever fails, a lot, pickup or write-off that's sent again with its key is recorded once" {
+  write = each(Write.new_lot, :new_pickup, :new_write_off)
   with_room((bank, north) => {
     _ = simulate(() => write.send(bank, north))
     expect write.send(bank, north).status() == 201 and write.times_saved() == 1

@@ -91,6 +91,39 @@ def last_cases_go_once(bank, pantries):
     assert {each["pantry_id"] for each in bank.recipients(lot)} == winners
 
 
+def cases_are_claimed_or_written_off(bank, pantries):
+    lot = bank.add_lot(51)
+    spoiled = {"cases": 2, "reason": "Mold"}
+
+    def act(i):
+        if i % 3 == 0:
+            return outcome(bank.warehouse, "POST", f"/lots/{lot}/write-offs", spoiled, i)
+        return claim(pantries[i], lot, 2, i)
+
+    outcomes = at_once(PANTRIES, act)
+    assert collections.Counter(outcomes) == {"ok": 25, "not_enough_stock": PANTRIES - 25}
+    written_off = 2 * outcomes[::3].count("ok")
+    shown = ok(bank.warehouse, "GET", f"/lots/{lot}")
+    assert (shown["written_off_cases"], shown["cases_left"]) == (written_off, 1)
+    assert sum(each["waiting_cases"] for each in bank.recipients(lot)) == 50 - written_off
+
+
+def each_reason_is_kept_once(bank):
+    """Each of these is as long as a reason may be, and is sent to both copies at once."""
+    lot = bank.add_lot(1)
+    reasons = [f"{i:03}" + "\U0001F95C" * 1997 for i in range(PANTRIES)]
+
+    def act(i):
+        return ok(bank.warehouse, "POST", f"/lots/{lot}/recall", {"reason": reasons[i // 2]}, i)
+
+    replies = at_once(2 * len(reasons), act)
+    kept = ok(bank.warehouse, "GET", f"/lots/{lot}/recipients")["lot"]["recall_reasons"]
+    assert sorted(kept) == reasons
+    for i, reply in enumerate(replies):
+        so_far = reply["recall_reasons"]
+        assert reasons[i // 2] in so_far and so_far == kept[: len(so_far)]
+
+
 def share_is_spent_once(bank):
     pantry = bank.add_pantry("Small", 10_500)
     lots = [bank.add_lot(100) for _ in range(7)]
@@ -151,6 +184,8 @@ def largest_input_is_exact(bank):
     assert claim(pantry, lot, 10**6, 0) == "over_share"
     made = ok(pantry.token, "POST", "/claims", {"lot_id": lot, "cases": 10**5})
     ok(bank.warehouse, "POST", f"/claims/{made['id']}/pickups", {"cases": 10**5})
+    spoiled = {"cases": 9 * 10**5, "reason": name * 10}
+    ok(bank.warehouse, "POST", f"/lots/{lot}/write-offs", spoiled)
     ok(bank.warehouse, "POST", f"/lots/{lot}/recall", {"reason": name * 10})
     assert [each["collected_grams"] for each in bank.recipients(lot)] == [10**12]
 
@@ -167,6 +202,8 @@ def main():
         bank = FoodBank()
         pantries = [bank.add_pantry(f"Pantry {i}", 100_000) for i in range(PANTRIES)]
         last_cases_go_once(bank, pantries)
+        cases_are_claimed_or_written_off(bank, pantries)
+        each_reason_is_kept_once(bank)
         share_is_spent_once(bank)
         recall_stops_a_rush(bank, pantries)
         revoking_stops_a_rush(bank)
