@@ -1,7 +1,10 @@
 # Notes
 
 ## Open questions
-None.
+- **Should there be a limit on how many reasons a lot is recalled for?** There's none, and all of them
+  are sent wherever the lot is shown. With 3,000 of the longest, a recall takes 0.4 s. With 8,000, as
+  from a staff client stuck in a loop, a reply that shows the lot fails, even its recall list. A cap
+  would prevent that, but would have to refuse a reason.
 
 ## Rules that must always hold
 1. **Each case of a lot is exactly one of unclaimed, waiting, collected or written off.** So it's never

@@ -11,6 +11,8 @@ claim cases. A recall freezes a lot, and lists every pantry that has any of it.
   cancellations too, so the amounts on its list are final.
 - **Recalling a lot again** adds to its `recall_reasons`, which has each reason once, oldest first, and
   is `[]` until a recall. `recalled_at` and `recall_reason` stay those of the first recall.
+- **A write-off** withdraws unclaimed cases that are spoiled or were miscounted. It's final. The lot
+  keeps its `cases`, and they move from its `cases_left` to its `written_off_cases`.
 
 NOTES.md has the open questions and the finer rules.
 
@@ -24,6 +26,10 @@ That serves http://127.0.0.1:8080 on a development database, and needs Postgres 
 installed. In production, set `DATABASE_URL` to a UTF8 database and run the program itself. It
 creates its own tables, and several copies may share them if they have the same `TIME_ZONE` (UTC by
 default). `HOST` and `PORT` say where to listen, and `HOSTS` lists the names that it answers to.
+
+When you upgrade from a build that has no write-offs, stop each old copy. It would drop a second
+recall's reason, and fail to list the recipients of a lot with a write-off. It won't start again on
+the upgraded database.
 
 On an empty database, this takes one lot from its arrival to its recall:
 
@@ -63,6 +69,8 @@ reaches only their own pantry and its claims, and gets 404 for another's.
 | `PUT /pantries/:id/share` | coordinator | `weekly_grams` |
 | `GET /lots`, `GET /lots/:id` | all | `?available=true`, `?search=` a product or source |
 | `POST /lots` | warehouse | `product`, `source`, `cases`, `case_grams` |
+| `GET /lots/:id/write-offs` | staff | Nothing. It lists the oldest first |
+| `POST /lots/:id/write-offs` | warehouse | `cases`, `reason` |
 | `POST /lots/:id/recall` | staff | `reason` |
 | `GET /lots/:id/recipients` | staff | Nothing. It works before a recall too, and is never paged |
 | `GET /claims`, `GET /claims/:id` | all | `?pantry_id=`, `?lot_id=`, `?waiting=true` |
@@ -76,22 +84,25 @@ reaches only their own pantry and its claims, and gets 404 for another's.
 - A search ignores case and accents, so `jalapeno` and `JALAPEÑO` find the same lots. That covers
   Latin letters that Unicode splits into a plain letter and marks, such as é, ñ and ệ. Others, such
   as ø, ł, đ and ß, don't match o, l, d and ss. Names are shown as they were recorded.
-- A refused claim, pickup or cancellation gets 409, with the `code` `recalled`, `not_enough_stock`,
-  `over_share`, `over_claim` or `nothing_waiting`.
-- Send an `Idempotency-Key` header with a lot, a claim or a pickup, so that a retry within a day
-  can't record it twice.
+- A refused claim, pickup, cancellation or write-off gets 409, with the `code` `recalled`,
+  `not_enough_stock`, `over_share`, `over_claim` or `nothing_waiting`.
+- Send an `Idempotency-Key` header with a lot, a claim, a pickup or a write-off, so that a retry within
+  a day can't record it twice.
 
 ## How sure we are
 
 **Proved,** of the numbers that the server has read from the database:
 - A claim is allowed exactly when the lot isn't recalled, and it fits both the cases left and the
   share left. A pickup is allowed exactly when the lot isn't recalled and that many cases are waiting.
-  The refusal of either names the recall, or else the limit that was passed and what's left of it.
-- No route saves a claim, a pickup, a cancellation or a recall unless it has called for the locks in
-  the same transaction, and what it read after that allows it. One reading allows only one of them.
-- Each of those four routes acts on the lot or claim that it was given, for the cases asked for. It
-  succeeds only once it has, or if it's recalling a lot again. Given a valid request from the right
-  role, it refuses only what doesn't fit or is recalled, unless a lookup or a write fails.
+  A write-off is allowed exactly when the lot isn't recalled and that many cases are left. Each
+  refusal names the recall, or else the limit that was passed and what's left of it.
+- No route saves a claim, a pickup, a cancellation, a write-off, a recall or a later reason unless it
+  has called for the locks in the same transaction, and what it read allows it. One reading allows
+  only one of them.
+- Each of those five routes acts on the lot or claim that it was given, for the cases and the reason
+  given. It succeeds only once it has, or if it's a recall whose reason the lot already lists. Given a
+  valid request from the right role, it refuses only what doesn't fit or is recalled, unless a lookup
+  or a write fails.
 - A caller passes as a manager, the warehouse, a coordinator, the admin or staff only if their
   account has such a role, and a manager only for their account's pantry.
 - A caller's account is only read after a call to hold their token, and the two routes that end a
@@ -101,19 +112,25 @@ The proofs stop at the SQL. They know which functions were called, and not what 
 reads or saves. Nor do they cover signing in, reading a request or writing a reply.
 
 **Checked by the server on every call:** the recall list has every pantry that a second query finds
-among the lot's claims, and accounts for every case that's no longer on offer. It's proved that no
-list is sent which fails that check. The request would get a 500 instead.
+among the lot's claims, and accounts for every case that's neither left nor written off. It's proved
+that no list is sent which fails that check. The request would get a 500 instead.
 
 **Checked by the database at every commit,** whichever route or program made the change:
-- A lot isn't overclaimed, and pickups don't exceed their claim.
+- Each case of a lot is exactly one of unclaimed, waiting, collected or written off, and pickups don't
+  exceed their claim.
 - A new claim fits its week's share. That week begins on a Monday, and includes the claim's date, give
   or take a day for the time zone. A program that backdates a claim can still spend an earlier week's.
-- A recalled lot and its claims don't change, and it gets no new claim or pickup.
+- A recalled lot and its claims don't change, except that it can gain reasons. It gets no new claim,
+  pickup or write-off.
 - A lot's product, source, case weight and number of cases never change.
 - No lot, claim or pickup is deleted or moved to another pantry.
+- No write-off or reason for a recall is changed or deleted.
 
 **Only tested:**
 - The SQL, including each pantry's amounts and contact on the recall list, and the lists' filters.
+- That a lot shows each of its reasons once and in order, and that a search ignores accents.
+- That a recall isn't dated before a claim or a pickup of its lot, so long as the database's clock
+  isn't set back, and that each record is saved with the account that made it.
 - That a token finds its own account, and saves nothing once it has been replaced or revoked, even by
   a request that had already begun.
 - Which week it is, and that a retry is recorded once, even after a crash.
@@ -121,5 +138,5 @@ list is sent which fails that check. The request would get a 500 instead.
   pantry's share, contact or pickups, or on whose a claim is. The cases left in a lot, and
   gaps in ids, do show that others have claimed or collected something.
 - That requests which overlap end as if one had come first. Each pair of claims, pickups,
-  cancellations, share changes and recalls is raced and compared with a plain model, and a crowd uses
-  two real copies of the server at once (test/rush.py).
+  cancellations, write-offs, share changes and recalls is raced and compared with a plain model, and a
+  crowd uses two real copies of the server at once (test/rush.py).
