@@ -1,25 +1,24 @@
 # Notes
 
 ## Open questions
-- **Should there be a limit on how many reasons a lot is recalled for?** There's none, and all of them
-  are sent wherever the lot is shown. With 3,000 of the longest, a recall takes 0.4 s. With 8,000, as
-  from a staff client stuck in a loop, a reply that shows the lot fails, even its recall list. A cap
-  would prevent that, but would have to refuse a reason.
+- **Should a pantry have to account for unrecorded cases that it once reported?** It doesn't now. One
+  that collected 2 and reported holding 5 is settled by a later report of 2 destroyed, since only its
+  last report and its recorded pickups count. The other 3 then show only in the lot's reports.
 
 ## Rules that must always hold
 1. **Each case of a lot is exactly one of unclaimed, waiting, collected or written off.** So it's never
    promised twice, even when claims and write-offs for the last cases arrive at once.
 2. **No claim takes a pantry over its share for the week,** even when its managers claim at once.
 3. **Once a lot is recalled, nobody can claim it or collect it.** It changes only by gaining reasons.
-4. **The recall list names every pantry that ever claimed or collected the lot,** with how much it
-   has and whom to phone, however long ago that was.
+4. **The recall list names every pantry that ever claimed, collected or reported on the lot,** with
+   how much it has and whom to phone, however long ago that was.
 5. **A pantry never collects more than it claimed,** and food that it has collected can't be
    canceled off the record.
 6. **A manager sees and changes only their own pantry's claims,** and nobody does another role's job.
 7. **A lot stays as it was recorded.** Its product, source, case weight and number of cases never
    change.
-8. **A lot, a claim, a pickup or a write-off that's retried with its key within a day is recorded
-   once.**
+8. **A lot, a claim, a pickup, a write-off or a report that's retried with its key within a day is
+   recorded once.**
 9. **Once the admin is told that a token is replaced or revoked, nothing more is saved with it.**
 10. **No reason for a recall is lost once it has been answered with 200,** even when two arrive at
     once.
@@ -27,6 +26,13 @@
 12. **A pickup is saved with the account that recorded it.**
 13. **A write-off takes only unclaimed cases of a lot that isn't recalled, and is final.** It changes
     no claim, share or recipient.
+14. **A recipient of a recalled lot stays on the call sheet** unless its standing report covers every
+    reason, accounts for every case that it collected, and holds none, even when reports and reasons
+    arrive at once.
+15. **No report is lost or rewritten, and none changes a lot, claim, pickup or share.** Returned food
+    never goes back on offer.
+16. **A manager never sees or makes another pantry's reports.**
+17. **A lot that has 50 reasons or more gains no other,** and keeps those that it has.
 
 ## Other rules
 - A manager's own claims are their pantry's, whichever of its managers made them.
@@ -45,7 +51,17 @@
 - Reasons for a recall that differ at all, even in case, spaces or accents, are both listed.
 - The recall list includes a pantry that canceled all that it claimed. Those that collected the most
   come first, and each has its contact as it is now.
-- The recall list is never sent in part. If it disagreed with the lot's claims, the request would fail.
+- The recall list is never sent in part. If it disagreed with the lot's claims or reports, the request
+  would fail.
+- A pantry that collected nothing, or canceled all that it claimed, is `untold` until it has a report.
+- The last report stands even if it has heard fewer reasons or counts fewer cases than an earlier one,
+  so it can put a settled pantry back on the call sheet.
+- `over_lot` compares one report with the lot's `cases`, including any written off. Several pantries'
+  reports may together exceed them.
+- A report's 400 comes before its 404, and that before any 409. One without a `note` is shown without
+  that field. A manager sees the reports that staff made for their pantry, with their notes.
+- The call sheet's `?lots=` is given once, as ids in digits with only commas between them. An empty one
+  is malformed. Its limit of 100 counts different lots.
 - A retry gets its first reply, even if the lot has been recalled since. A key belongs to an account,
   so it outlasts a change of token, and a colleague who sends the same key makes a new record.
 - Replacing or revoking a token waits for that account's requests that have reached the database.
