@@ -258,5 +258,12 @@ pub Migrations is db.Schema {
     db_rules.drop("stock_adds_up"),
     db_rules.on_update("write_off_is_final", "write_off", "false"),
     db_rules.on_delete("write_off_is_kept", "write_off", "false"),
+    // The first of a lot's 50 reasons is in its own row. This is only checked for a new reason,
+    // since a lot may have more from before the cap.
+    db_rules.on_insert(
+      "later_reason_fits_cap",
+      "later_reason",
+      "(select count(*) from later_reason where later_reason.lot_id = new.lot_id) < 50",
+    ),
   ]
 }

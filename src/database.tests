@@ -188,6 +188,13 @@ test "the database keeps each reason for a recall" {
   })
 }
 
+test "the database refuses a lot's 51st reason" {
+  with_history(() => {
+    expect verdict(List.filled_by(49, _ => insert_reason(lot_id: 2))) == "saved"
+    expect verdict([insert_reason(lot_id: 2)]) == "later_reason_fits_cap"
+  })
+}
+
 fn count_write_off(lot_id: Int, cases: Int) -> Sql {
   """
     update lot

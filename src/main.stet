@@ -98,11 +98,11 @@ claim before ledger.recall(_, _, lot_id, _) inside db.change {
   any ledger.lock_lot(_, locked_id) returned stock { locked_id == lot_id and not stock.is_recalled }
 }
 
-// A reason is only added to a lot that's locked and recalled, and that doesn't list it yet.
+// A reason is only added to a lot that's locked and recalled, doesn't list it yet, and has room.
 claim before ledger.add_reason(_, _, lot_id, reason) inside db.change {
   any ledger.lock_lot(_, locked_id) returned stock { locked_id == lot_id and stock.is_recalled }
     and any lots.find(_, found_id) returned lot {
-      found_id == lot_id and not lot.recall_reasons.has(reason)
+      found_id == lot_id and not lot.recall_reasons.has(reason) and lot.recall_reasons.size < 50
     }
 }
 

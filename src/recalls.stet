@@ -1,4 +1,5 @@
 // Staff recall a lot that's unsafe, and ask who has it.
+import error
 import json { Json }
 import sql { Row }
 import server/db { Tx }
@@ -16,6 +17,9 @@ pub fn add_routes(edit router: http.Router<access.Credential>) {
 }
 
 data Recall is Json { reason: Reason }
+
+// A lot that was recalled before there was a cap may have more.
+const max_reasons = 50
 
 // A second recall may name another danger, which is added to the first. Two people may also act on
 // the same notice, so repeating a reason isn't an error.
@@ -36,15 +40,25 @@ fn recall_lot(staff: Staff, edit tx: Tx, id: Int, recall: Recall) -> Lot {
   // Only this lot's reasons are read, and only under its lock.
   claim before lots.find(_, lot_id) { lot_id == id and ledger.lock_lot(lot_id: id) returned _ }
 
-  // A recall is never turned away, unless a read fails.
-  claim if fails { ledger.lock_lot failed or lots.find failed }
+  // A recall is never turned away, unless a read fails or it's a new reason for a lot that has 50.
+  claim if fails {
+    ledger.lock_lot failed or lots.find failed or any lots.find returned lot {
+      lot.recall_reasons.size >= 50 and not lot.recall_reasons.has(recall.reason)
+    }
+  }
 
   if not ledger.lock_lot(edit tx, id).is_recalled {
     ledger.recall(edit tx, staff, id, recall.reason)
-  } else if not lots.find(edit tx, id).recall_reasons.has(recall.reason) {
-    ledger.add_reason(edit tx, staff, id, recall.reason)
+    return lots.find(edit tx, id)
   }
 
+  lot = lots.find(edit tx, id)
+  if lot.recall_reasons.has(recall.reason) { return lot }
+  if lot.recall_reasons.size >= max_reasons {
+    fail error.conflict("A lot may have up to {max_reasons} reasons.", code: "too_many_reasons")
+  }
+
+  ledger.add_reason(edit tx, staff, id, recall.reason)
   lots.find(edit tx, id)
 }
 

@@ -5,8 +5,8 @@ import server/test_db
 import ./database
 import ./main
 import ./scene {
-  FoodBank, admin, cancel, fake_keys, pantry_body, pick_up, reasons_in, recall, set_share,
-  with_server, write_off,
+  FoodBank, admin, cancel, fake_keys, outcome, pantry_body, pick_up, queue_for_lot, reasons_in,
+  recall, set_share, with_server, write_off,
 }
 
 with scenarios
@@ -93,6 +93,25 @@ test "wherever a lot is shown, it has each reason given, once and oldest first" 
   })
 }
 
+test "when two new reasons arrive for a lot's 50th place, one gets it" {
+  with_server(() => {
+    bank = FoodBank()
+    (lot, other_lot) = (bank.add_lot(5), bank.add_lot(5))
+    given = List.filled_by(49, n => "Danger {n}")
+    for reason in given { expect recall(bank.warehouse, lot, reason).status() == 200 }
+
+    outcomes = queue_for_lot(lot, place => outcome(recall(bank.warehouse, lot, "Late {place}")))
+    expect outcomes == ["ok", "too_many_reasons"]
+    for reason in ["Danger 0", "Danger 48", "Late 0"] {
+      expect reasons_in(recall(bank.warehouse, lot, reason)) == given + ["Late 0"]
+    }
+
+    for reason in given[..2] {
+      expect recall(bank.warehouse, other_lot, reason).status() == 200
+    }
+  })
+}
+
 // The release that kept only one reason had this many migrations.
 const old_migrations = 23
 
@@ -129,6 +148,26 @@ test "a lot that an older build recorded has no cases written off, and can have 
     }
 
     expect write_off(FoodBank().warehouse, 2, 5).status() == 201
+  })
+}
+
+// The release that had no cap on reasons, and no reports, had this many migrations.
+const uncapped_migrations = 34
+
+const many_reasons: Sql = """
+  insert into later_reason (lot_id, reason, given_by)
+  select 1, 'Danger ' || n, 1 from generate_series(2, 60) n
+  """
+
+fn with_sixty_reasons(scene: fn()) {
+  steps = database.Migrations.steps[..uncapped_migrations]
+  test_db.run(main.main, steps, inserts: [old_lots, many_reasons], scene)
+}
+
+test "a lot that had over 50 reasons before the cap keeps them, and gets no more" {
+  with_sixty_reasons(() => {
+    expect outcome(recall(admin(), 1, "Glass")) == "too_many_reasons"
+    expect reasons_in(recall(admin(), 1, "Danger 60")).size == 60
   })
 }
 

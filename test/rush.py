@@ -114,14 +114,19 @@ def each_reason_is_kept_once(bank):
     reasons = [f"{i:03}" + "\U0001F95C" * 1997 for i in range(PANTRIES)]
 
     def act(i):
-        return ok(bank.warehouse, "POST", f"/lots/{lot}/recall", {"reason": reasons[i // 2]}, i)
+        return call(bank.warehouse, "POST", f"/lots/{lot}/recall", {"reason": reasons[i // 2]}, i)
 
     replies = at_once(2 * len(reasons), act)
     kept = ok(bank.warehouse, "GET", f"/lots/{lot}/recipients")["lot"]["recall_reasons"]
-    assert sorted(kept) == reasons
-    for i, reply in enumerate(replies):
-        so_far = reply["recall_reasons"]
-        assert reasons[i // 2] in so_far and so_far == kept[: len(so_far)]
+    assert len(kept) == len(set(kept) & set(reasons)) == 50
+    for i, (status, body) in enumerate(replies):
+        reply = json.loads(body)
+        if reasons[i // 2] in kept:
+            assert status == 200, (status, body)
+            so_far = reply["recall_reasons"]
+            assert reasons[i // 2] in so_far and so_far == kept[: len(so_far)]
+        else:
+            assert (status, reply["code"]) == (409, "too_many_reasons")
 
 
 def share_is_spent_once(bank):
