@@ -327,3 +327,24 @@ pub fn write_offs(_: Staff) -> sql.Rows<WriteOffs> { WriteOffs.rows().read_only(
 pub fn write_offs_for_ledger(_: Warehouse) -> sql.Writable<WriteOffs, sql.Everyone> {
   WriteOffs.rows()
 }
+
+pub type Reports {}
+
+Reports is tables.Shared {
+  name = "report"
+  fixed = ["lot_id", "pantry_id"]
+}
+
+pub Reports is row_ids.Table {
+  Key = Int
+  fn column() -> row_ids.Column { Reports.whole().ids_in("id") }
+}
+
+// Staff reach every pantry's reports, and a manager only their own pantry's. package.stet lets only
+// ledger.stet call this.
+pub fn reports_for_ledger(user: User) -> sql.Writable<Reports, sql.Everyone> {
+  pantry_id = user.confined_to() else return Reports.rows()
+  Reports.rows().restrict_to("pantry_id = {pantry_id}")
+}
+
+pub fn visible_reports(user: User) -> sql.Rows<Reports> { reports_for_ledger(user).read_only() }

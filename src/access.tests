@@ -5,14 +5,14 @@ import server/request_search
 import server/scenarios
 import server/test_db
 import ./scene {
-  FoodBank, add_manager, add_staff, admin, cancel, fake_keys, pantry_body, pick_up, recall,
+  FoodBank, add_manager, add_staff, admin, cancel, fake_keys, pantry_body, pick_up, recall, report,
   with_server, write_off,
 }
 
 with scenarios
 with Keys, keys.KeyChecks = fake_keys()
 
-// Gives a pantry claims that are partly collected, waiting, canceled and recalled.
+// Gives a pantry claims that are partly collected, waiting, canceled and recalled, and reports.
 fn set_up_pantry(name: Str) -> Customer {
   bank = FoodBank()
   pantry = bank.add_pantry(name, share: 20_000)
@@ -25,6 +25,9 @@ fn set_up_pantry(name: Str) -> Customer {
   _ = pantry.reserve(unsafe_lot, 1)
   _ = recall(bank.warehouse, unsafe_lot)
   for _ in 0..2 { _ = write_off(bank.warehouse, lot, 1) }
+  for client in [pantry.manager, bank.warehouse] {
+    _ = report(client, unsafe_lot, pantry.id, told: 1, cases: [1, 0, 0, 0], note: "{name} has one")
+  }
 
   leaver = add_manager("{name}'s deputy", pantry.id)
   leaver_id = leaver.get("/me").int_at("id")
@@ -34,7 +37,7 @@ fn set_up_pantry(name: Str) -> Customer {
     staff_only: [
       "/accounts/*",
       "POST PUT /pantries/*",
-      "POST /lots/*",
+      "POST /lots/* except /lots/:id/reports",
       "GET /lots/:id/recipients",
       "GET /lots/:id/write-offs",
       "POST /claims/:id/pickups",
@@ -46,16 +49,22 @@ fn set_up_pantry(name: Str) -> Customer {
     ],
     // These cover a route that's added later, until it's listed as part of someone's job.
     refused: [
-      (pantry.manager, "POST PUT PATCH DELETE /* except /claims /claims/:id/cancel"),
+      (
+        pantry.manager,
+        "POST PUT PATCH DELETE /* except /claims /claims/:id/cancel /lots/:id/reports",
+      ),
       (
         bank.warehouse,
-        "POST PUT PATCH DELETE /* except /lots /lots/:id/recall /lots/:id/write-offs /claims/:id/cancel /claims/:id/pickups",
+        "POST PUT PATCH DELETE /* except /lots /lots/:id/recall /lots/:id/reports /lots/:id/write-offs /claims/:id/cancel /claims/:id/pickups",
       ),
       (
         bank.coordinator,
-        "POST PUT PATCH DELETE /* except /pantries/* /lots/:id/recall /claims/:id/cancel",
+        "POST PUT PATCH DELETE /* except /pantries/* /lots/:id/recall /lots/:id/reports /claims/:id/cancel",
       ),
-      (admin(), "POST PUT PATCH DELETE /* except /accounts/* /lots/:id/recall /claims/:id/cancel"),
+      (
+        admin(),
+        "POST PUT PATCH DELETE /* except /accounts/* /lots/:id/recall /lots/:id/reports /claims/:id/cancel",
+      ),
     ],
     leavers: [(leaver, admin().new_request("DELETE", "/accounts/{leaver_id}/token", ""))],
   }
@@ -69,6 +78,7 @@ test "each route keeps pantries apart" {
     :shared("GET /lots/:id"),
     :shared_input("POST /claims", "lot_id"),
     :shared_input("GET /claims", "lot_id"),
+    :shared_input("/lots/:id/reports", "id"),
     :shared_table("lot"),
 
     // Trying these as the admin would sign the other people out. accounts.tests covers them.

@@ -265,5 +265,39 @@ pub Migrations is db.Schema {
       "later_reason",
       "(select count(*) from later_reason where later_reason.lot_id = new.lot_id) < 50",
     ),
+    // An older build would leave a pantry that has only reported off the recall list.
+    db.step(
+      "create_report",
+      """
+        create table report (
+          id bigserial primary key,
+          lot_id bigint not null references lot,
+          pantry_id bigint not null references pantry,
+          reasons_told bigint not null check (reasons_told >= 0),
+          held_cases bigint not null check (held_cases >= 0),
+          destroyed_cases bigint not null check (destroyed_cases >= 0),
+          returned_cases bigint not null check (returned_cases >= 0),
+          given_out_cases bigint not null check (given_out_cases >= 0),
+          note text,
+          reported_by bigint not null references account,
+          reported_at timestamptz not null default clock_timestamp());
+        create index report_by_lot on report (lot_id, id);
+        create index report_by_recipient on report (lot_id, pantry_id, id desc)
+        """,
+    ).block_rollback(),
+    // A report that ran ahead of the lot's reasons would pass as having heard the next one.
+    db_rules.on_insert(
+      "report_fits_lot",
+      "report",
+      """
+        (select recalled_at is not null from lot where lot.id = new.lot_id)
+          and new.reasons_told
+            <= 1 + (select count(*) from later_reason where later_reason.lot_id = new.lot_id)
+          and new.held_cases + new.destroyed_cases + new.returned_cases + new.given_out_cases
+            <= (select cases from lot where lot.id = new.lot_id)
+        """,
+    ),
+    db_rules.on_update("report_is_final", "report", "false"),
+    db_rules.on_delete("report_is_kept", "report", "false"),
   ]
 }

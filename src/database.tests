@@ -236,3 +236,23 @@ test "the database keeps a write-off final" {
       == "write_off_is_kept"
   })
 }
+
+// It has this many cases held, and one of each other kind.
+fn insert_report(lot_id: Int, told: Int, held: Int) -> Sql {
+  """
+    insert into report (lot_id, pantry_id, reasons_told, held_cases, destroyed_cases,
+      returned_cases, given_out_cases, reported_by)
+    values ({lot_id}, 1, {told}, {held}, 1, 1, 1, 1)
+    """
+}
+
+test "the database refuses a report that doesn't fit its lot, and keeps the others final" {
+  with_history(() => {
+    expect verdict([insert_report(lot_id: 1, told: 0, held: 0)]) == "report_fits_lot"
+    expect verdict([insert_report(lot_id: 2, told: 2, held: 0)]) == "report_fits_lot"
+    expect verdict([insert_report(lot_id: 2, told: 1, held: 3)]) == "report_fits_lot"
+    expect verdict([insert_report(lot_id: 2, told: 1, held: 2)]) == "saved"
+    expect verdict(["update report set held_cases = 0"]) == "report_is_final"
+    expect verdict(["delete from report"]) == "report_is_kept"
+  })
+}

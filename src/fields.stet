@@ -9,8 +9,11 @@ pub type Reason = Text
   where it.char_count() <= 2000 and not unicode.trim(it).is_empty(),
     "must have 1 to 2000 characters"
 
+pub type ReasonCount = Int where it >= 0
+
 // These limits are far above any real delivery. They keep every weight exact in any JSON reader.
 pub type Cases = Int where 1 <= it <= 1_000_000
+pub type CaseCount = Int where 0 <= it <= 1_000_000
 pub type CaseGrams = Int where 1 <= it <= 10_000_000
 pub type ShareGrams = Int where 0 <= it <= 1_000_000_000_000
 

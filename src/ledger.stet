@@ -1,4 +1,4 @@
-// The locks and the writes that change a lot or its claims.
+// The locks and the writes that change a lot, its claims or its reports.
 //
 // Every such change is made under the lot's lock, so what a handler has read of the lot stays true
 // until it commits. A new claim also holds its pantry's share, and takes that lock first.
@@ -8,7 +8,8 @@ import server/db { Tx }
 import server/row
 import ./access { Manager, Staff, User, Warehouse }
 import ./allotment { Held, Stock }
-import ./fields { Cases, ShareGrams }
+import ./fields { Cases, Reason, ShareGrams }
+import ./follow_up { Tally }
 
 pub fn lock_lot(edit tx: Tx, lot_id: Int) -> Stock {
   error.found(tx.one<Stock>("""
@@ -143,4 +144,25 @@ pub fn add_reason(edit tx: Tx, staff: Staff, lot_id: Int, reason: Str) {
     insert into {access.later_reasons_for_ledger(staff)} (lot_id, reason, given_by)
     values ({lot_id}, {reason}, {staff.user.account.id})
     """)
+}
+
+// Returns the new report's id. The lot's lock keeps its reports' ids in the order that they commit,
+// so a pantry's highest is the one that stands.
+pub fn add_report(
+  edit tx: Tx,
+  user: User,
+  lot_id: Int,
+  pantry_id: Int,
+  tally: Tally,
+  note: Reason?,
+) -> Int {
+  row.required(tx.execute_one<Int>("""
+    insert into {access.reports_for_ledger(user)}
+      (lot_id, pantry_id, reasons_told, held_cases, destroyed_cases, returned_cases,
+        given_out_cases, note, reported_by)
+    values ({lot_id}, {pantry_id}, {tally.reasons_told}, {tally.held_cases},
+      {tally.destroyed_cases}, {tally.returned_cases}, {tally.given_out_cases}, {note},
+      {user.account.id})
+    returning id
+    """))
 }

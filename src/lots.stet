@@ -9,6 +9,7 @@ import server/row_ids { Id }
 import server/verbs { Verbs }
 import ./access { Lots, User, Warehouse }
 import ./fields { CaseGrams, Cases, Name, Paging }
+import ./follow_up { LotCounts }
 
 pub fn add_routes(edit router: http.Router<access.Credential>) {
   router.query("GET /lots", list_lots)
@@ -42,6 +43,20 @@ fn lots_with_reasons() -> sql.Rows<Lot> {
 }
 
 pub fn find(edit tx: Tx, id: Int) -> Lot { error.found(tx.find<Lot>(lots_with_reasons(), id)) }
+
+// Counts each lot's reasons without reading them, since they may be long.
+pub fn counts() -> sql.Rows<LotCounts> {
+  """
+    select id, cases,
+      num_nonnulls(recall_reason) + (
+        select count(*) from {access.later_reasons()} where later_reason.lot_id = lot.id) as reasons
+    from {access.lots()}
+    """
+}
+
+pub fn find_counts(edit tx: Tx, id: Int) -> LotCounts {
+  error.found(tx.find<LotCounts>(counts(), id))
+}
 
 data Filter is http.Query { search: Name? = none, available: Bool = false }
 

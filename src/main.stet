@@ -17,11 +17,13 @@ import ./access
 import ./accounts
 import ./claims
 import ./database
+import ./follow_up
 import ./ledger
 import ./lots
 import ./pantries
 import ./pickups
 import ./recalls
+import ./reports
 import ./shares
 import ./weeks
 import ./write_offs
@@ -34,6 +36,7 @@ claim never uses Db.write except [
   ledger.add_write_off,
   ledger.recall,
   ledger.add_reason,
+  ledger.add_report,
   accounts.add_account,
   accounts.replace_token,
   accounts.revoke_token,
@@ -106,6 +109,14 @@ claim before ledger.add_reason(_, _, lot_id, reason) inside db.change {
     }
 }
 
+// No route saves a report unless it has locked the lot, and found that it's recalled and has that
+// many reasons and cases.
+claim before ledger.add_report(_, _, lot_id, _, tally, _) inside db.change {
+  ledger.lock_lot(lot_id: lot_id) returned _ and any lots.find_counts(_, found_id) returned lot {
+    found_id == lot_id and follow_up.fits(lot, tally)
+  }
+}
+
 // A lot has been read under its lock, and nothing has been saved that would put that out of date.
 spec fn reading_is_unspent() -> Bool {
   ledger.lock_lot returned _
@@ -115,6 +126,7 @@ spec fn reading_is_unspent() -> Bool {
     and not ledger.add_write_off called
     and not ledger.recall called
     and not ledger.add_reason called
+    and not ledger.add_report called
 }
 
 // One reading is never spent twice, even on two kinds of write. These name the handlers, since
@@ -125,6 +137,7 @@ claim before ledger.cancel inside claims.cancel_claim { reading_is_unspent() }
 claim before ledger.add_write_off inside write_offs.record_write_off { reading_is_unspent() }
 claim before ledger.recall inside recalls.recall_lot { reading_is_unspent() }
 claim before ledger.add_reason inside recalls.recall_lot { reading_is_unspent() }
+claim before ledger.add_report inside reports.record_report { reading_is_unspent() }
 
 fn add_routes(edit router: http.Router<access.Credential>) {
   accounts.add_routes(edit router)
@@ -135,6 +148,7 @@ fn add_routes(edit router: http.Router<access.Credential>) {
   claims.add_routes(edit router)
   pickups.add_routes(edit router)
   write_offs.add_routes(edit router)
+  reports.add_routes(edit router)
   router.health("/healthz", () => true)
 }
 

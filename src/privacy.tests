@@ -6,13 +6,20 @@ import keys
 import server/scenarios { anonymous }
 import server/two_worlds
 import ./scene {
-  FoodBank, cancel, claim_cases, fake_keys, pantry_body, pick_up, set_share, with_server,
+  FoodBank, cancel, claim_cases, fake_keys, pantry_body, pick_up, recall, report, set_share,
+  with_server,
 }
 
 with scenarios
 with Keys, keys.KeyChecks = fake_keys()
 
-type Secret = who_claimed | what_was_collected | which_was_canceled | share_size | contact
+type Secret =
+  | who_claimed
+  | what_was_collected
+  | which_was_canceled
+  | share_size
+  | contact
+  | what_was_reported
 
 fn expect_kept(secret: Secret) {
   two_worlds.run(with_server, worlds => {
@@ -23,6 +30,9 @@ fn expect_kept(secret: Secret) {
     lot = bank.add_lot(20)
     (first, second) = (north.reserve(lot, 2), north.reserve(lot, 2))
     _ = pick_up(bank.warehouse, south.reserve(lot, 2), 1)
+    (shared_recall, other_recall) = (bank.add_lot(5), bank.add_lot(5))
+    for id in [shared_recall, other_recall] { _ = recall(bank.warehouse, id) }
+    _ = report(south.manager, shared_recall, south.id, told: 1, cases: [1, 0, 0, 0])
 
     (owner, outsiders) = (north.manager, [south.manager, anonymous()])
     _ = match secret {
@@ -45,6 +55,12 @@ fn expect_kept(secret: Secret) {
       :contact => worlds.secretly(owner, outsiders, () => {
         bank.coordinator.put("/pantries/{north.id}", pantry_body("North", phone: "555-0199"))
       })
+      :what_was_reported => worlds.secretly_either(
+        owner,
+        outsiders,
+        () => report(north.manager, shared_recall, north.id, told: 1, cases: [4, 1, 0, 0]),
+        () => report(north.manager, other_recall, north.id, told: 0, cases: [0, 0, 1, 1]),
+      )
     }
 
     worlds.also_get([
@@ -56,6 +72,9 @@ fn expect_kept(secret: Secret) {
     // Refusals could give it away too. The claim fits South's share only if North's isn't counted.
     for id in [first, second] { _ = cancel(south.manager, id) }
     _ = claim_cases(south.manager, lot, 7)
+    for pantry in [north, south] {
+      _ = report(south.manager, shared_recall, pantry.id, told: 1, cases: [5, 0, 0, 0])
+    }
   })
 }
 
@@ -82,4 +101,9 @@ test "a manager can't tell another pantry's share" {
 test "a manager can't tell another pantry's contact" {
   set_time_limit(5m)
   expect_kept(:contact)
+}
+
+test "a manager can't tell what another pantry has reported" {
+  set_time_limit(5m)
+  expect_kept(:what_was_reported)
 }

@@ -1,24 +1,27 @@
-// A lot, claim, pickup or write-off that's sent again with its Idempotency-Key is recorded once.
+// A lot, claim, pickup, write-off or report that's sent again with its Idempotency-Key is recorded
+// once.
 import keys
 import tasks
 import server/scenarios { Reply, TestClient, kill, move_clock, start }
 import server/test_db
 import ./scene {
-  FoodBank, Pantry, admin, claim_cases, fake_keys, lot_body, pick_up, recall, with_server,
+  FoodBank, Pantry, admin, claim_cases, fake_keys, lot_body, pick_up, recall, report, with_server,
   with_token, write_off,
 }
 
 with scenarios
 with Keys, keys.KeyChecks = fake_keys()
 
-type Write = new_lot | new_claim | new_pickup | new_write_off
+type Write = new_lot | new_claim | new_pickup | new_write_off | new_report
 
 // Lot 1 and claim 1 have room for each write many times over, so only its key can stop a second.
+// Lot 2 is recalled.
 fn with_room(scene: fn(FoodBank, Pantry)) {
   with_server(() => {
     bank = FoodBank()
     north = bank.add_pantry("North", share: 90_000)
     _ = north.reserve(bank.add_lot(50), 20)
+    _ = recall(bank.warehouse, bank.add_lot(50))
     scene(bank, north)
   })
 }
@@ -30,6 +33,7 @@ fn Write.send(self, bank: FoodBank, pantry: Pantry, key: Str = "k") -> Reply {
     :new_claim => claim_cases(pantry.manager.with_header("idempotency-key", key), 1, 2)
     :new_pickup => pick_up(warehouse, 1, 2)
     :new_write_off => write_off(warehouse, 1, 2)
+    :new_report => report(warehouse, 2, pantry.id, told: 1, cases: [2, 0, 0, 0], note: "Set aside")
   }
 }
 
@@ -39,6 +43,7 @@ fn Write.times_saved(self) -> Int {
     :new_claim => test_db.rows("select id from claim where cases = 2").size
     :new_pickup => test_db.rows("select id from pickup where cases = 2").size
     :new_write_off => test_db.rows("select id from write_off where cases = 2").size
+    :new_report => test_db.rows("select id from report").size
   }
 }
 
@@ -76,8 +81,8 @@ test "whatever fails, a claim that's sent again with its key is made once" {
   })
 }
 
-test "whatever fails, a lot, pickup or write-off that's sent again with its key is recorded once" {
-  write = each(Write.new_lot, :new_pickup, :new_write_off)
+test "whatever fails, any other write that's sent again with its key is recorded once" {
+  write = each(Write.new_lot, :new_pickup, :new_write_off, :new_report)
   with_room((bank, north) => {
     _ = simulate(() => write.send(bank, north))
     expect write.send(bank, north).status() == 201 and write.times_saved() == 1

@@ -7,7 +7,7 @@ import server/test_db
 import ./access { Role }
 import ./scene {
   FoodBank, add_manager, add_staff, admin, cancel, claim_cases, fake_keys, hold_locks, lot_body,
-  pantry_body, pick_up, recall, with_server, write_off,
+  pantry_body, pick_up, recall, report, report_body, with_server, write_off,
 }
 
 with scenarios
@@ -18,7 +18,8 @@ data Job { method: Text, path: Text, body: Text = "", roles: List<Role> }
 const everyone: List<Role> = [:manager, :warehouse, :coordinator, :admin]
 const staff: List<Role> = [:warehouse, :coordinator, :admin]
 
-// In this order, each works for the roles that it lists. Account 5 is a spare.
+// In this order, each works for the roles that it lists. Account 5 is a spare, and lot 2 is
+// recalled.
 fn jobs() -> List<Job> {
   [
     Job("GET /me", everyone),
@@ -45,6 +46,8 @@ fn jobs() -> List<Job> {
     Job("POST /lots/1/write-offs", [:warehouse], `{"cases":1,"reason":"Mold"}`),
     Job("GET /lots/1/recipients", staff),
     Job("POST /lots/1/recall", staff, `{"reason":"Glass"}`),
+    Job("GET /lots/2/reports", everyone),
+    Job("POST /lots/2/reports", everyone, report_body(1, told: 1, cases: [1, 0, 0, 0])),
   ]
 }
 
@@ -62,6 +65,7 @@ fn as_role(role: Role, scene: fn(TestClient)) {
     north = bank.add_pantry("North", share: 9000)
     _ = add_staff("spare", "warehouse")
     _ = north.reserve(bank.add_lot(5), 2)
+    _ = recall(bank.warehouse, bank.add_lot(5))
     scene(match role {
       :manager => north.manager
       :warehouse => bank.warehouse
@@ -107,6 +111,7 @@ test "each record is saved with the account that made it" {
       _ = write_off(dock[other], lot, 1)
       _ = recall(dock[other], lot, "Glass")
       _ = recall([bank.coordinator, admin()][one], lot, "Listeria")
+      _ = report([managers[other], admin()][one], lot, north.id, told: 1, cases: [1, 0, 0, 0])
     }
 
     expect_accounts("select recorded_by from lot order by id", dock)
@@ -116,6 +121,7 @@ test "each record is saved with the account that made it" {
     expect_accounts("select written_off_by from write_off order by id", dock.reversed())
     expect_accounts("select recalled_by from lot order by id", dock.reversed())
     expect_accounts("select given_by from later_reason order by id", [bank.coordinator, admin()])
+    expect_accounts("select reported_by from report order by id", [managers[1], admin()])
   })
 }
 
@@ -141,7 +147,8 @@ fn saved_rows() -> List<List<Text?>> {
     select pantry::text from pantry union select share::text from share
     union select lot::text from lot union select claim::text from claim
     union select pickup::text from pickup union select write_off::text from write_off
-    union select later_reason::text from later_reason order by 1
+    union select later_reason::text from later_reason union select report::text from report
+    order by 1
     """)
 }
 

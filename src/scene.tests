@@ -116,6 +116,29 @@ pub fn write_off(client: TestClient, lot_id: Int, cases: Int, reason: Str = "Cru
   client.post("/lots/{lot_id}/write-offs", body.finish())
 }
 
+// The cases are those held, destroyed, returned and given out.
+pub fn report_body(pantry_id: Int, told: Int, cases: [Int; 4], note: Str? = none) -> Text {
+  body = json.object()
+    .put("pantry_id", pantry_id)
+    .put("reasons_told", told)
+    .put("held_cases", cases[0])
+    .put("destroyed_cases", cases[1])
+    .put("returned_cases", cases[2])
+    .put("given_out_cases", cases[3])
+  if note is some(text) { body.put("note", text).finish() } else { body.finish() }
+}
+
+pub fn report(
+  client: TestClient,
+  lot_id: Int,
+  pantry_id: Int,
+  told: Int,
+  cases: [Int; 4],
+  note: Str? = none,
+) -> Reply {
+  client.post("/lots/{lot_id}/reports", report_body(pantry_id, told, cases, note))
+}
+
 // Returns "ok", or the code of a 409.
 pub fn outcome(reply: Reply) -> Text {
   if reply.status() is 200 | 201 { return "ok" }
