@@ -1,5 +1,7 @@
-// Decides which reports on a recalled lot are taken. These are plain functions of what was read.
+// Decides which reports on a recalled lot are taken, and when a pantry is settled. These are plain
+// functions of what was read.
 import error
+import format { Flat }
 import json { Json }
 import sql { Row }
 import ./fields { CaseCount, ReasonCount }
@@ -48,4 +50,53 @@ pub fn report_refusal(lot: LotCounts, tally: Tally) -> Refusal? {
   if tally.reasons_told > lot.reasons { return :unknown_reason(lot.reasons) }
   if tally.cases() > lot.cases { return :over_lot(lot.cases) }
   none
+}
+
+pub type Status = untold | open | settled
+
+// How far one pantry has got with one recalled lot.
+pub data FollowUp is Json { standing: Flat<Tally>, unaccounted_cases: Size, status: Status }
+
+// The report covers every reason, accounts for every case that was collected, and holds none.
+pub spec fn settles(standing: Tally, reasons: Int, collected_cases: Int) -> Bool {
+  standing.reasons_told >= reasons
+    and standing.destroyed_cases + standing.returned_cases + standing.given_out_cases
+      >= collected_cases
+    and standing.held_cases == 0
+}
+
+pub fn assess(reasons: ReasonCount, collected_cases: Int, standing: Tally) -> FollowUp {
+  claim result.standing.value == standing
+  claim result.unaccounted_cases == max(collected_cases - counted(standing), 0)
+  claim (result.status == :untold) == (standing.reasons_told < reasons)
+  claim (result.status == :settled) == settles(standing, reasons, collected_cases)
+
+  unaccounted_cases = max(collected_cases - standing.cases(), 0)
+  status: Status = if standing.reasons_told < reasons {
+    :untold
+  } else if standing.held_cases > 0 or unaccounted_cases > 0 {
+    :open
+  } else {
+    :settled
+  }
+
+  FollowUp { standing: Flat(standing), unaccounted_cases, status }
+}
+
+pub data Totals is Json {
+  held_cases: Int,
+  destroyed_cases: Int,
+  returned_cases: Int,
+  given_out_cases: Int,
+  unaccounted_cases: Int,
+}
+
+pub fn totals(all: [FollowUp]) -> Totals {
+  Totals {
+    held_cases: all.sum(one => one.standing.value.held_cases),
+    destroyed_cases: all.sum(one => one.standing.value.destroyed_cases),
+    returned_cases: all.sum(one => one.standing.value.returned_cases),
+    given_out_cases: all.sum(one => one.standing.value.given_out_cases),
+    unaccounted_cases: all.sum(one => one.unaccounted_cases),
+  }
 }

@@ -8,8 +8,10 @@ import server/row
 import server/verbs { Verbs }
 import ./access { Staff }
 import ./fields { Reason }
+import ./follow_up { FollowUp, Tally, Totals }
 import ./ledger
 import ./lots { Lot }
+import ./holdings
 
 pub fn add_routes(edit router: http.Router<access.Credential>) {
   router.change("POST /lots/:id/recall", recall_lot)
@@ -63,7 +65,7 @@ fn recall_lot(staff: Staff, edit tx: Tx, id: Int, recall: Recall) -> Lot {
 }
 
 // One pantry's totals for a lot, with its contact as it is now.
-data Recipient is Json, Row {
+data Recipient is Json {
   pantry_id: Int,
   name: Text,
   contact_name: Text,
@@ -73,16 +75,27 @@ data Recipient is Json, Row {
   collected_grams: Int,
   waiting_cases: Int,
   canceled_cases: Int,
+  follow_up: FollowUp? = none,  // once the lot is recalled
 }
 
-data RecallList is Json { lot: Lot, recipients: List<Recipient> }
+Recipient is Row { skip follow_up }
+
+data RecipientRow is Row { recipient: Recipient, standing: Tally }
+
+fn RecipientRow.shown_for(self, lot: Lot) -> Recipient {
+  if lot.recalled_at is none { return @recipient }
+  progress = follow_up.assess(lot.recall_reasons.size, @recipient.collected_cases, @standing)
+  Recipient { ..@recipient, follow_up: progress }
+}
+
+data RecallList is Json { lot: Lot, recipients: List<Recipient>, totals: Totals? }
 
 // This isn't paged, so nobody can take a part of it for the whole. It even has a pantry that
 // canceled, in case cases left the dock without being recorded.
 fn list_recipients(staff: Staff, edit tx: Tx, id: Int) -> RecallList {
   // No list is sent that misses a pantry, however many there are.
   claim if succeeds {
-    any claimants(_, _, lot_id) returned pantry_ids {
+    any claimants_and_reporters(_, _, lot_id) returned pantry_ids {
       lot_id == id and every pantry_id in pantry_ids {
         any recipient in result.recipients { recipient.pantry_id == pantry_id }
       }
@@ -97,36 +110,37 @@ fn list_recipients(staff: Staff, edit tx: Tx, id: Int) -> RecallList {
   }
 
   lot = lots.find(edit tx, id)
-  recipients = tx.all<Recipient>("""
-    select pantry_id, name, contact_name, phone,
-      sum(cases)::bigint as claimed_cases,
-      sum(collected_cases)::bigint as collected_cases,
-      sum(collected_cases)::bigint * {lot.case_grams} as collected_grams,
-      sum(waiting_cases)::bigint as waiting_cases,
-      sum(canceled_cases)::bigint as canceled_cases
-    from {access.visible_claims(staff.user)}
-      join {access.visible_pantries(staff.user)} on pantry.id = claim.pantry_id
-    where lot_id = {id}
-    group by pantry_id, name, contact_name, phone
+  rows = tx.all<RecipientRow>("""
+    select holding.*, name, contact_name, phone,
+      collected_cases * {lot.case_grams} as collected_grams
+    from {holdings.of_lots(staff.user, [id])} as holding
+      join {access.visible_pantries(staff.user)} on pantry.id = holding.pantry_id
     order by collected_cases desc, waiting_cases desc, pantry_id
     """)
+  recipients = rows.map(found => found.shown_for(lot))
 
   // All three reads see one moment, so only a bug can make them disagree. Staff would trust a short
   // list and stop phoning, where an error gets noticed.
   promised_cases = lot.cases - lot.cases_left - lot.written_off_cases
-  if not is_complete(recipients, claimants(edit tx, staff, id), promised_cases) {
-    panic("the recall list doesn't agree with its lot's claims")
+  if not is_complete(recipients, claimants_and_reporters(edit tx, staff, id), promised_cases) {
+    panic("the recall list doesn't agree with its lot's claims and reports")
   }
 
-  RecallList { lot, recipients }
+  totals = lot.recalled_at.map(
+    _ => follow_up.totals(recipients.filter_map(recipient => recipient.follow_up))
+  )
+  RecallList { lot, recipients, totals }
 }
 
-// Returns each pantry that has a claim on the lot. It reads them as one row, and with no join, so
-// that a limit or a missing row can't shorten both this and the list.
-fn claimants(edit tx: Tx, staff: Staff, lot_id: Int) -> List<Int> {
+// Returns each pantry that has a claim or a report on the lot. It reads them as one row, and with
+// no join, so that a limit or a missing row can't shorten both this and the list.
+fn claimants_and_reporters(edit tx: Tx, staff: Staff, lot_id: Int) -> List<Int> {
   row.required(tx.one<List<Int>>("""
-    select coalesce(array_agg(distinct pantry_id), array[]::bigint[])
-    from {access.visible_claims(staff.user)} where lot_id = {lot_id}
+    select array(
+      select claim.pantry_id from {access.visible_claims(staff.user)} where claim.lot_id = {lot_id}
+      union
+      select report.pantry_id from {access.visible_reports(staff.user)}
+      where report.lot_id = {lot_id})
     """))
 }
 

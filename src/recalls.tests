@@ -6,7 +6,7 @@ import ./database
 import ./main
 import ./scene {
   FoodBank, admin, cancel, fake_keys, outcome, pantry_body, pick_up, queue_for_lot, reasons_in,
-  recall, set_share, with_server, write_off,
+  recall, report, set_share, with_server, write_off,
 }
 
 with scenarios
@@ -171,6 +171,72 @@ test "a lot that had over 50 reasons before the cap keeps them, and gets no more
   })
 }
 
+test "a lot that an older build recalled is followed up like any other" {
+  with_sixty_reasons(() => {
+    north = FoodBank().add_pantry("North")
+    expect outcome(report(north.manager, 1, north.id, 61, [0, 1, 0, 0])) == "unknown_reason"
+    for (told, status) in [(59, "untold"), (60, "settled")] {
+      expect report(north.manager, 1, north.id, told, [0, 1, 0, 0]).status() == 201
+      expect admin().get("/lots/1/recipients").text_at("recipients.0.follow_up.status") == status
+    }
+  })
+}
+
+fn unreported(collected_cases: Int) -> Text {
+  `{"reasons_told":0,"held_cases":0,"destroyed_cases":0,"returned_cases":0,"given_out_cases":0,`
+    + "\"unaccounted_cases\":{collected_cases},\"status\":\"untold\"\}"
+}
+
+test "the list follows up a lot only once it's recalled" {
+  with_server(() => {
+    bank = FoodBank()
+    (north, lot, unclaimed) =
+      (bank.add_pantry("North", share: 9000), bank.add_lot(5), bank.add_lot(5))
+    _ = pick_up(bank.warehouse, north.reserve(lot, 3), 2)
+    earlier = bank.warehouse.get("/lots/{lot}/recipients")
+    expect not earlier.contains("follow_up") and not earlier.contains("totals")
+
+    for id in [lot, unclaimed] { _ = recall(bank.warehouse, id) }
+    expect bank.warehouse.get("/lots/{lot}/recipients").json_at("recipients.0.follow_up")
+      == unreported(2)
+    expect bank.warehouse.get("/lots/{unclaimed}/recipients").int_at("totals.held_cases") == 0
+  })
+}
+
+test "a pantry that only reported is listed for good, and its cases don't make up for another's" {
+  with_server(() => {
+    bank = FoodBank()
+    [north, south, east] = ["North", "South", "East"].map(
+      name => bank.add_pantry(name, share: 9000)
+    ) else panic("there are three")
+    lot = bank.add_lot(20)
+    _ = cancel(south.manager, south.reserve(lot, 1))
+    _ = pick_up(bank.warehouse, east.reserve(lot, 9), 9)
+    _ = recall(bank.warehouse, lot)
+    _ = report(east.manager, lot, east.id, told: 1, cases: [1, 1, 1, 0])
+    _ = report(north.manager, lot, north.id, told: 1, cases: [1, 2, 3, 5])
+    expect bank.warehouse.get("/lots/{lot}/recipients").json_at("totals")
+      == `{"held_cases":2,"destroyed_cases":3,"returned_cases":4,"given_out_cases":5,`
+        + `"unaccounted_cases":6}`
+
+    _ = report(north.manager, lot, north.id, told: 0, cases: [0, 0, 0, 0])
+    list = json.decode<RecallList>(bank.warehouse.get("/lots/{lot}/recipients").body)
+    expect list.recipients.map(recipient => recipient.pantry_id) == [east.id, north.id, south.id]
+    expect list.recipients[1] == Recipient {
+      pantry_id: north.id,
+      name: "North",
+      contact_name: "North's cook",
+      phone: "555-0100",
+      claimed_cases: 0,
+      collected_cases: 0,
+      collected_grams: 0,
+      waiting_cases: 0,
+      canceled_cases: 0,
+      follow_up: json.decode<FollowUp>(unreported(0)),
+    }
+  })
+}
+
 test "the list has each pantry that claimed the lot, with those that hold the most first" {
   with_server(() => {
     bank = FoodBank()
@@ -199,6 +265,7 @@ test "the list has each pantry that claimed the lot, with those that hold the mo
       collected_grams: 2000,
       waiting_cases: 2,
       canceled_cases: 0,
+      follow_up: json.decode<FollowUp>(unreported(4)),
     }
 
     expect list.text_at("recipients.1.name") == "South"
