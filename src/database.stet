@@ -299,5 +299,9 @@ pub Migrations is db.Schema {
     ),
     db_rules.on_update("report_is_final", "report", "false"),
     db_rules.on_delete("report_is_kept", "report", "false"),
+    db.step(
+      "index_recalled_lots",
+      "create index lot_recalled on lot (id) where recalled_at is not null",
+    ),
   ]
 }

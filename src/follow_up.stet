@@ -57,6 +57,8 @@ pub type Status = untold | open | settled
 // How far one pantry has got with one recalled lot.
 pub data FollowUp is Json { standing: Flat<Tally>, unaccounted_cases: Size, status: Status }
 
+pub fn FollowUp.cases_at_risk(self) -> Int { @standing.value.held_cases + @unaccounted_cases }
+
 // The report covers every reason, accounts for every case that was collected, and holds none.
 pub spec fn settles(standing: Tally, reasons: Int, collected_cases: Int) -> Bool {
   standing.reasons_told >= reasons

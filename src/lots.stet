@@ -44,6 +44,10 @@ fn lots_with_reasons() -> sql.Rows<Lot> {
 
 pub fn find(edit tx: Tx, id: Int) -> Lot { error.found(tx.find<Lot>(lots_with_reasons(), id)) }
 
+pub fn find_all(edit tx: Tx, ids: [Int]) -> List<Lot> {
+  tx.all<Lot>("select * from {lots_with_reasons()} as lot where id = any({ids}) order by id")
+}
+
 // Counts each lot's reasons without reading them, since they may be long.
 pub fn counts() -> sql.Rows<LotCounts> {
   """

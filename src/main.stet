@@ -15,6 +15,7 @@ import server/db { Db }
 import server/http
 import ./access
 import ./accounts
+import ./call_sheet
 import ./claims
 import ./database
 import ./follow_up
@@ -149,6 +150,7 @@ fn add_routes(edit router: http.Router<access.Credential>) {
   pickups.add_routes(edit router)
   write_offs.add_routes(edit router)
   reports.add_routes(edit router)
+  call_sheet.add_routes(edit router)
   router.health("/healthz", () => true)
 }
 

@@ -46,6 +46,7 @@ fn jobs() -> List<Job> {
     Job("POST /lots/1/write-offs", [:warehouse], `{"cases":1,"reason":"Mold"}`),
     Job("GET /lots/1/recipients", staff),
     Job("POST /lots/1/recall", staff, `{"reason":"Glass"}`),
+    Job("GET /call-sheet", everyone),
     Job("GET /lots/2/reports", everyone),
     Job("POST /lots/2/reports", everyone, report_body(1, told: 1, cases: [1, 0, 0, 0])),
   ]

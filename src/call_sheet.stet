@@ -1,0 +1,91 @@
+// Staff phone each pantry once, about all of the recalled lots that it hasn't settled.
+import format { Flat }
+import json { Json }
+import sql { Row }
+import server/db { Tx }
+import server/http
+import server/verbs { Verbs }
+import ./access { User }
+import ./fields { ReasonCount }
+import ./follow_up { FollowUp }
+import ./holdings
+import ./lots { Lot }
+
+pub fn add_routes(edit router: http.Router<access.Credential>) {
+  router.query("GET /call-sheet", show_sheet)
+}
+
+data Contact is Json, Row { pantry_id: Int, name: Text, contact_name: Text, phone: Text }
+
+// A lot to ask a pantry about.
+data Topic is Json { lot_id: Int, collected_cases: Int, waiting_cases: Int, follow_up: FollowUp }
+
+data Call is Json { contact: Flat<Contact>, lots: List<Topic>, cases_at_risk: Int }
+
+data Sheet is Json { pantries: List<Call>, lots: List<Lot> }
+
+// One recipient of one recalled lot.
+data Recipient is Row {
+  pantry_id: Int,
+  lot_id: Int,
+  reasons: ReasonCount,
+  collected_cases: Int,
+  waiting_cases: Int,
+  standing: follow_up.Tally,
+}
+
+fn Recipient.topic(self) -> Topic {
+  Topic {
+    lot_id: @lot_id,
+    collected_cases: @collected_cases,
+    waiting_cases: @waiting_cases,
+    follow_up: follow_up.assess(@reasons, @collected_cases, @standing),
+  }
+}
+
+// This isn't paged, so nobody can take a part of it for the whole. Its reads all see one moment,
+// and no status is saved, so a report and a reason that arrive at once can't leave one out of date.
+fn show_sheet(user: User, edit tx: Tx) -> Sheet {
+  lot_ids = tx.all<Int>("select id from {access.lots()} where recalled_at is not null")
+  unsettled = read_recipients(edit tx, user, lot_ids)
+    .filter(recipient => recipient.topic().follow_up.status != :settled)
+  contacts =
+    read_contacts(edit tx, user, Set.of(unsettled.map(recipient => recipient.pantry_id)).keys())
+
+  Sheet {
+    pantries: plan_calls(unsettled, contacts),
+    lots: lots.find_all(edit tx, Set.of(unsettled.map(recipient => recipient.lot_id)).keys()),
+  }
+}
+
+// Returns them by rising lot id.
+fn read_recipients(edit tx: Tx, user: User, lot_ids: [Int]) -> List<Recipient> {
+  // Without `materialized`, a lot's reasons would be counted again for each of its recipients.
+  tx.all<Recipient>("""
+    with counted as materialized (select * from {lots.counts()} as lot where id = any({lot_ids}))
+    select holding.*, reasons
+    from {holdings.of_lots(user, lot_ids)} as holding join counted on counted.id = holding.lot_id
+    order by lot_id
+    """)
+}
+
+fn read_contacts(edit tx: Tx, user: User, pantry_ids: [Int]) -> Map<Int, Contact> {
+  found = tx.all<Contact>("""
+    select id as pantry_id, name, contact_name, phone
+    from {access.visible_pantries(user)} where id = any({pantry_ids})
+    """)
+
+  Map.of(found, contact => (contact.pantry_id, contact))
+}
+
+fn plan_calls(unsettled: [Recipient], contacts: Map<Int, Contact>) -> List<Call> {
+  var calls = unsettled.group_by(recipient => recipient.pantry_id).map((pantry_id, own) => {
+    contact = contacts.get(pantry_id) else panic("whoever sees a recipient sees its pantry")
+    topics = own.map(recipient => recipient.topic())
+    cases_at_risk = topics.sum(topic => topic.follow_up.cases_at_risk())
+    Call { contact: Flat(contact), lots: topics, cases_at_risk }
+  })
+
+  calls.sort_by(call => (-call.cases_at_risk, call.contact.value.pantry_id))
+  calls
+}

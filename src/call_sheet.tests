@@ -1,0 +1,81 @@
+import keys
+import server/scenarios { TestClient }
+import ./scene { FoodBank, Pantry, fake_keys, pantry_body, pick_up, recall, report, with_server }
+
+with scenarios
+with Keys, keys.KeyChecks = fake_keys()
+
+fn sheet_for(client: TestClient, query: Str = "") -> Sheet {
+  json.decode<Sheet>(client.get("/call-sheet{query}").body)
+}
+
+// Returns each row's name, cases at risk and lots.
+fn Sheet.rows(self) -> List<Text> {
+  @pantries.map(
+    call => "{call.contact.value.name} {call.cases_at_risk} {call.lots.map(topic => topic.lot_id)}"
+  )
+}
+
+fn Sheet.lot_ids(self) -> List<Int> { @lots.map(lot => lot.id.value) }
+
+// North has collected 1 case of lot 1 and 2 of lot 2. South has 3 of lot 2, and 4 of lot 4, which
+// is the only one that isn't recalled. Each claim has one more case waiting.
+fn with_recalls(scene: fn(FoodBank, Pantry, Pantry)) {
+  with_server(() => {
+    bank = FoodBank()
+    (north, south) = (bank.add_pantry("North", share: 9000), bank.add_pantry("South", share: 9000))
+    for _ in 0..4 { _ = bank.add_lot(20) }
+    for (pantry, lot, cases) in [(south, 4, 4), (south, 2, 3), (north, 2, 2), (north, 1, 1)] {
+      _ = pick_up(bank.warehouse, pantry.reserve(lot, cases + 1), cases)
+    }
+
+    expect bank.warehouse.get("/call-sheet").body == `{"pantries":[],"lots":[]}`
+    for lot in [3, 2, 1] { _ = recall(bank.warehouse, lot) }
+    scene(bank, north, south)
+  })
+}
+
+test "the sheet has each pantry once, with the most at risk first, and then the lowest id" {
+  with_recalls((bank, _, south) => {
+    sheet = sheet_for(bank.warehouse)
+    expect sheet.rows() == ["North 3 [1, 2]", "South 3 [2]"] and sheet.lot_ids() == [1, 2]
+
+    _ = report(south.manager, 3, south.id, told: 1, cases: [1, 5, 0, 0])
+    later = sheet_for(bank.warehouse)
+    expect later.rows() == ["South 4 [2, 3]", "North 3 [1, 2]"] and later.lot_ids() == [1, 2, 3]
+  })
+}
+
+test "a manager's sheet has only their pantry, with its contact as it is now, and its lots" {
+  with_recalls((bank, _, south) => {
+    _ = bank.coordinator.put("/pantries/{south.id}", pantry_body("Southside", phone: "555-0199"))
+    _ = report(south.manager, 2, south.id, told: 1, cases: [1, 0, 1, 0])
+    expect south.manager.get("/call-sheet").body
+      == `{"pantries":[{"pantry_id":2,"name":"Southside","contact_name":"Southside's cook",`
+        + `"phone":"555-0199","lots":[{"lot_id":2,"collected_cases":3,"waiting_cases":1,`
+        + `"follow_up":{"reasons_told":1,"held_cases":1,"destroyed_cases":0,"returned_cases":1,`
+        + `"given_out_cases":0,"unaccounted_cases":1,"status":"open"}}],"cases_at_risk":2}],`
+        + `"lots":[`
+        + south.manager.get("/lots/2").body
+        + "]}"
+  })
+}
+
+test "a settled lot leaves a pantry's row, until a later report or a new reason brings it back" {
+  with_recalls((bank, north, _) => {
+    for (told, cases, row) in [
+      (1, [0, 1, 0, 0], "North 2 [1, 2]"),
+      (1, [1, 2, 0, 0], "North 2 [1, 2]"),
+      (0, [0, 2, 0, 0], "North 1 [1, 2]"),
+    ] {
+      _ = report(north.manager, 2, north.id, told, cases)
+      expect sheet_for(north.manager).rows() == [row]
+      _ = report(north.manager, 2, north.id, told: 1, cases: [0, 0, 1, 1])
+      expect sheet_for(north.manager).rows() == ["North 1 [1]"]
+    }
+
+    expect sheet_for(north.manager).lot_ids() == [1]
+    _ = recall(bank.warehouse, 2, "Glass")
+    expect sheet_for(north.manager).rows() == ["North 1 [1, 2]"]
+  })
+}
