@@ -1,4 +1,5 @@
 // Staff phone each pantry once, about all of the recalled lots that it hasn't settled.
+import error
 import format { Flat }
 import json { Json }
 import sql { Row }
@@ -7,7 +8,7 @@ import server/http
 import server/verbs { Verbs }
 import ./access { User }
 import ./fields { ReasonCount }
-import ./follow_up { FollowUp }
+import ./follow_up { FollowUp, LotCounts, Refusal, Tally }
 import ./holdings
 import ./lots { Lot }
 
@@ -31,7 +32,7 @@ data Recipient is Row {
   reasons: ReasonCount,
   collected_cases: Int,
   waiting_cases: Int,
-  standing: follow_up.Tally,
+  standing: Tally,
 }
 
 fn Recipient.topic(self) -> Topic {
@@ -43,10 +44,34 @@ fn Recipient.topic(self) -> Topic {
   }
 }
 
+// An empty list is refused, so that it can't be taken for every lot.
+data Filter { lots: Text? = none }
+Filter is http.Query { null_is_none = false }
+
+const max_chosen_lots = 100
+
+// Reads a list such as "4,1", and drops its repeats.
+fn parse_lot_ids(list: Str) -> List<Int>? {
+  var ids = Set<Int>()
+  for word in list.split(',') { _ = ids.add(try word.bytes.parse_digits(10)) }
+  if ids.size > max_chosen_lots { return none }
+  ids.keys()
+}
+
+fn choose_lots(edit tx: Tx, filter: Filter) -> List<Int> {
+  list = filter.lots
+    else return tx.all<Int>("select id from {access.lots()} where recalled_at is not null")
+  ids = error.check_field("lots", parse_lot_ids(list), "must be 1 to 100 ids, with commas between")
+  found = tx.all<LotCounts>("select * from {lots.counts()} as lot where id = any({ids})")
+  if found.size < ids.size { fail error.not_found() }
+  if found.any(lot => lot.reasons == 0) { fail Refusal.not_recalled.error() }
+  ids
+}
+
 // This isn't paged, so nobody can take a part of it for the whole. Its reads all see one moment,
 // and no status is saved, so a report and a reason that arrive at once can't leave one out of date.
-fn show_sheet(user: User, edit tx: Tx) -> Sheet {
-  lot_ids = tx.all<Int>("select id from {access.lots()} where recalled_at is not null")
+fn show_sheet(user: User, edit tx: Tx, filter: Filter) -> Sheet {
+  lot_ids = choose_lots(edit tx, filter)
   unsettled = read_recipients(edit tx, user, lot_ids)
     .filter(recipient => recipient.topic().follow_up.status != :settled)
   contacts =

@@ -1,6 +1,8 @@
 import keys
 import server/scenarios { TestClient }
-import ./scene { FoodBank, Pantry, fake_keys, pantry_body, pick_up, recall, report, with_server }
+import ./scene {
+  FoodBank, Pantry, fake_keys, outcome, pantry_body, pick_up, recall, report, with_server,
+}
 
 with scenarios
 with Keys, keys.KeyChecks = fake_keys()
@@ -77,5 +79,44 @@ test "a settled lot leaves a pantry's row, until a later report or a new reason 
     expect sheet_for(north.manager).lot_ids() == [1]
     _ = recall(bank.warehouse, 2, "Glass")
     expect sheet_for(north.manager).rows() == ["North 1 [1, 2]"]
+  })
+}
+
+test "a sheet that's limited to some lots counts only those" {
+  with_recalls((bank, _, south) => {
+    sheet = sheet_for(bank.warehouse, "?lots=2,3%2C2")
+    expect sheet.rows() == ["South 3 [2]", "North 2 [2]"] and sheet.lot_ids() == [2]
+    expect sheet_for(bank.warehouse, "?lots=2,1") == sheet_for(bank.warehouse)
+    expect south.manager.get("/call-sheet?lots=1").body == `{"pantries":[],"lots":[]}`
+  })
+}
+
+fn ids_up_to(last: Size) -> Text { List.filled_by(last, at => "{at + 1}").join(",") }
+
+test "a list of lots is refused if it's malformed, then if one is unknown, then if one isn't recalled" {
+  with_recalls((bank, north, _) => {
+    malformed: List<Text> = [
+      "",
+      ",",
+      "1,",
+      "1,,2",
+      "4,99,x",
+      "1,%202",
+      "-1",
+      "1.0",
+      "9223372036854775808",
+      "1&lots=2",
+      ids_up_to(101),
+    ]
+
+    for client in [bank.warehouse, north.manager] {
+      for list in malformed { expect client.get("/call-sheet?lots={list}").status() == 400 }
+      for list in ["0", "4,99", "99,4", "{ids_up_to(100)},1"] {
+        expect client.get("/call-sheet?lots={list}").status() == 404
+      }
+
+      expect outcome(client.get("/call-sheet?lots=1,4")) == "not_recalled"
+      expect sheet_for(client, "?lots=1{",1".repeat(100)}").lot_ids() == [1]
+    }
   })
 }

@@ -67,6 +67,8 @@ fn expect_kept(secret: Secret) {
       "/claims?pantry_id={north.id}",
       "/claims?lot_id={lot}&limit=1",
       "/claims?waiting=true",
+      "/lots/{shared_recall}/reports?limit=1",
+      "/call-sheet?lots={shared_recall},{other_recall}",
     ])
 
     // Refusals could give it away too. The claim fits South's share only if North's isn't counted.
