@@ -13,7 +13,10 @@ import ./holdings
 import ./lots { Lot }
 
 pub fn add_routes(edit router: http.Router<access.Credential>) {
-  router.query("GET /call-sheet", show_sheet)
+  // The sheet is never paged, and one lot's reasons may take 400 KB, or more from before their cap.
+  router.with(http.Options { memory: 1 << 30, cpu: 5s }, group => {
+    group.query("GET /call-sheet", show_sheet)
+  })
 }
 
 data Contact is Json, Row { pantry_id: Int, name: Text, contact_name: Text, phone: Text }
@@ -50,17 +53,18 @@ Filter is http.Query { null_is_none = false }
 
 const max_chosen_lots = 100
 
-// Reads a list such as "4,1", and drops its repeats.
+// Reads a list such as "4,1", and returns each id once, in rising order.
 fn parse_lot_ids(list: Str) -> List<Int>? {
   var ids = Set<Int>()
   for word in list.split(',') { _ = ids.add(try word.bytes.parse_digits(10)) }
   if ids.size > max_chosen_lots { return none }
-  ids.keys()
+  ids.keys().sorted()
 }
 
 fn choose_lots(edit tx: Tx, filter: Filter) -> List<Int> {
-  list = filter.lots
-    else return tx.all<Int>("select id from {access.lots()} where recalled_at is not null")
+  list = filter.lots else return tx.all<Int>(
+    "select id from {access.lots()} where recalled_at is not null order by id"
+  )
   ids = error.check_field("lots", parse_lot_ids(list), "must be 1 to 100 ids, with commas between")
   found = tx.all<LotCounts>("select * from {lots.counts()} as lot where id = any({ids})")
   if found.size < ids.size { fail error.not_found() }
@@ -72,8 +76,7 @@ fn choose_lots(edit tx: Tx, filter: Filter) -> List<Int> {
 // and no status is saved, so a report and a reason that arrive at once can't leave one out of date.
 fn show_sheet(user: User, edit tx: Tx, filter: Filter) -> Sheet {
   lot_ids = choose_lots(edit tx, filter)
-  unsettled = read_recipients(edit tx, user, lot_ids)
-    .filter(recipient => recipient.topic().follow_up.status != :settled)
+  unsettled = find_unsettled(edit tx, user, lot_ids)
   contacts =
     read_contacts(edit tx, user, Set.of(unsettled.map(recipient => recipient.pantry_id)).keys())
 
@@ -81,6 +84,19 @@ fn show_sheet(user: User, edit tx: Tx, filter: Filter) -> Sheet {
     pantries: plan_calls(unsettled, contacts),
     lots: lots.find_all(edit tx, Set.of(unsettled.map(recipient => recipient.lot_id)).keys()),
   }
+}
+
+const lots_per_read = 100
+
+// Settled recipients pile up over the years, so they're dropped a few lots at a time.
+fn find_unsettled(edit tx: Tx, user: User, lot_ids: [Int]) -> List<Recipient> {
+  var unsettled = List<Recipient>()
+  for some_ids in lot_ids.chunks(lots_per_read) {
+    found = read_recipients(edit tx, user, some_ids)
+    unsettled.append(found.filter(recipient => recipient.topic().follow_up.status != :settled))
+  }
+
+  unsettled
 }
 
 // Returns them by rising lot id.

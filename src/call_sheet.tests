@@ -1,7 +1,11 @@
 import keys
+import server/db { Schema }
 import server/scenarios { TestClient }
+import server/test_db
+import ./database
+import ./main
 import ./scene {
-  FoodBank, Pantry, fake_keys, outcome, pantry_body, pick_up, recall, report, with_server,
+  FoodBank, Pantry, admin, fake_keys, outcome, pantry_body, pick_up, recall, report, with_server,
 }
 
 with scenarios
@@ -118,5 +122,29 @@ test "a list of lots is refused if it's malformed, then if one is unknown, then 
       expect outcome(client.get("/call-sheet?lots=1,4")) == "not_recalled"
       expect sheet_for(client, "?lots=1{",1".repeat(100)}").lot_ids() == [1]
     }
+  })
+}
+
+// The lots are stored highest id first. One pantry holds a case of each, apart from every seventh.
+const many_recalls: List<Sql> = [
+  "insert into pantry (name, contact_name, phone) values ('North', 'Cook', '555-0100')",
+  """
+    insert into lot (id, product, source, case_grams, cases, cases_left, recorded_by,
+      recalled_at, recalled_by, recall_reason)
+    select n, 'Beans', 'Hill Farm', 1000, 5, 5, 1, now(), 1, 'Glass'
+    from generate_series(250, 1, -1) n
+    """,
+  """
+    insert into report (lot_id, pantry_id, reasons_told, held_cases, destroyed_cases,
+      returned_cases, given_out_cases, reported_by)
+    select id, 1, 1, (id % 7 <> 0)::int, 0, 0, 0, 1 from lot
+    """,
+]
+
+test "the sheet has every one of hundreds of unsettled lots, by rising id" {
+  test_db.run(main.main, database.Migrations.steps, inserts: many_recalls, () => {
+    ids = List.filled_by(250, at => at + 1).filter(id => id % 7 != 0)
+    sheet = sheet_for(admin())
+    expect sheet.rows() == ["North {ids.size} {ids}"] and sheet.lot_ids() == ids
   })
 }
