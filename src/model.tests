@@ -1,11 +1,12 @@
 // Runs generated steps on the server and on a plain model, and compares them after each. The model
 // is written from the rules, and shares no code with the server.
+import json
 import keys
 import tasks
-import server/scenarios { day, move_clock }
+import server/scenarios { TestClient, day, move_clock }
 import ./scene {
   FoodBank, Pantry, cancel, claim_cases, fake_keys, listed, outcome, pick_up, queue_for_lot, recall,
-  reasons_in, set_share, with_server, write_off,
+  reasons_in, report, set_share, with_server, write_off,
 }
 
 with scenarios
@@ -15,6 +16,7 @@ with Keys, keys.KeyChecks = fake_keys()
 type Index = Int where 0 <= it <= 1
 type Few = Int where 1 <= it <= 4
 type Recent = Int where 0 <= it <= 2  // 0 is the latest claim.
+type UpToTwo = Int where 0 <= it <= 2
 
 type Danger = glass | listeria | peanuts
 
@@ -29,7 +31,11 @@ type Step =
   | spoil(lot: Index, cases: Few)
   | change_share(pantry: Index, kilograms: Few)
   | recall_lot(lot: Index, danger: Danger)
+  | tell(Said)
   | next_week
+
+// A report. Its cases are those held, destroyed, returned and given out.
+data Said { pantry: Index, lot: Index, told: UpToTwo, cases: [UpToTwo; 4] }
 
 type Steps = List<Step> where it.size <= 24
 
@@ -48,6 +54,7 @@ data Model {
   reasons: List<List<Text>> = [[], []],
   entries: List<Entry> = [],
   write_offs: List<List<Int>> = [[], []],
+  reports: List<Said> = [],
 }
 
 fn Entry.waiting(self) -> Int { @cases - @collected - @canceled }
@@ -96,6 +103,38 @@ fn Model.spoil(edit self, lot: Index, cases: Int) -> Text {
   "ok"
 }
 
+fn Model.tell(edit self, said: Said) -> Text {
+  if not @is_recalled(said.lot) { return "not_recalled" }
+  if said.told > @reasons[said.lot].size { return "unknown_reason" }
+  if said.cases.sum() > lot_cases { return "over_lot" }
+  @reports.push(said)
+  "ok"
+}
+
+data Progress { as_json: Text, at_risk: Int, is_settled: Bool }
+
+// Returns none unless the lot is recalled, and the pantry is one of its recipients.
+fn Model.progress(self, pantry: Index, lot: Index) -> Progress? {
+  own = @entries.filter(entry => entry.pantry == pantry and entry.lot == lot)
+  reports = @reports.filter(said => said.pantry == pantry and said.lot == lot)
+  if not @is_recalled(lot) or (own.is_empty() and reports.is_empty()) { return none }
+
+  standing = reports.last() else Said { pantry, lot, told: 0, cases: [0, 0, 0, 0] }
+  missing = max(own.sum(entry => entry.collected) - standing.cases.sum(), 0)
+  at_risk = standing.cases[0] + missing
+  has_heard = standing.told == @reasons[lot].size
+  as_json = json.object()
+    .put("reasons_told", standing.told)
+    .put("held_cases", standing.cases[0])
+    .put("destroyed_cases", standing.cases[1])
+    .put("returned_cases", standing.cases[2])
+    .put("given_out_cases", standing.cases[3])
+    .put("unaccounted_cases", missing)
+    .put("status", if not has_heard { "untold" } else if at_risk > 0 { "open" } else { "settled" })
+    .finish()
+  Progress { as_json, at_risk, is_settled: has_heard and at_risk == 0 }
+}
+
 // Returns the place of a recent claim, or none if there aren't that many.
 fn Model.find(self, which: Recent) -> Size? { Size.of(@entries.size - 1 - which) }
 
@@ -108,6 +147,7 @@ fn Model.apply(edit self, step: Step, seen: Model) -> Text {
     :spoil(lot, cases) => return @spoil(lot, cases)
     :change_share(pantry, kilograms) => @shares[pantry] = kilograms * 1000
     :recall_lot(lot, danger) => _ = @reasons[lot].push_unique(danger.name)
+    :tell(said) => return @tell(said)
     :next_week => @week += 1
   }
 
@@ -130,6 +170,11 @@ fn send(step: Step, seen: Model, bank: FoodBank, pantries: [Pantry]) -> Text {
     :spoil(lot, cases) => write_off(bank.warehouse, lot + 1, cases)
     :change_share(pantry, kilograms) => set_share(bank.coordinator, pantry + 1, kilograms * 1000)
     :recall_lot(lot, danger) => recall(bank.warehouse, lot + 1, danger.name)
+    :tell(said) => {
+      [held, destroyed, returned, given_out] = said.cases
+      cases: [Int; 4] = [held, destroyed, returned, given_out]
+      report(pantries[said.pantry].manager, said.lot + 1, said.pantry + 1, said.told, cases)
+    }
     :next_week => {
       move_clock(day * 7)
       return "ok"
@@ -144,7 +189,9 @@ fn compare_lot(model: Model, bank: FoodBank, lot: Index) {
   expect reasons_in(list, "lot.recall_reasons") == model.reasons[lot]
 
   entries = model.entries.filter(entry => entry.lot == lot)
-  expect list.int_at("recipients.size") == Set.of(entries.map(entry => entry.pantry)).size
+  reporters = model.reports.filter(said => said.lot == lot).map(said => said.pantry)
+  expect list.int_at("recipients.size")
+    == Set.of(entries.map(entry => entry.pantry) + reporters).size
   for at in 0..list.int_at("recipients.size") {
     pantry_id = list.int_at("recipients.{at}.pantry_id")
     own = entries.filter(entry => entry.pantry + 1 == pantry_id)
@@ -154,7 +201,48 @@ fn compare_lot(model: Model, bank: FoodBank, lot: Index) {
     expect list.int_at("recipients.{at}.canceled_cases") == own.sum(entry => entry.canceled)
     expect list.int_at("recipients.{at}.collected_grams")
       == own.sum(entry => entry.collected * case_grams[lot])
+    if model.progress(pantry_id - 1, lot) is some(progress) {
+      expect list.json_at("recipients.{at}.follow_up") == progress.as_json
+    }
   }
+}
+
+fn Model.unsettled(self, pantry: Index) -> List<(Int, Progress)> {
+  var found = List<(Int, Progress)>()
+  for lot in 0..2 {
+    if @progress(pantry, lot) is some(progress) and not progress.is_settled {
+      found.push((lot + 1, progress))
+    }
+  }
+
+  found
+}
+
+fn Model.at_risk(self, pantry: Index) -> Int {
+  @unsettled(pantry).sum(((_, progress)) => progress.at_risk)
+}
+
+fn compare_sheet(model: Model, client: TestClient, visible: [Index]) {
+  sheet = client.get("/call-sheet")
+  called = visible
+    .filter(pantry => not model.unsettled(pantry).is_empty())
+    .sorted_by(pantry => -model.at_risk(pantry))
+  expect sheet.int_at("pantries.size") == called.size
+
+  var named = Set<Int>()
+  for at, pantry in called {
+    expect sheet.int_at("pantries.{at}.pantry_id") == pantry + 1
+    expect sheet.int_at("pantries.{at}.cases_at_risk") == model.at_risk(pantry)
+    expect sheet.int_at("pantries.{at}.lots.size") == model.unsettled(pantry).size
+    for place, (lot_id, progress) in model.unsettled(pantry) {
+      expect sheet.int_at("pantries.{at}.lots.{place}.lot_id") == lot_id
+      expect sheet.json_at("pantries.{at}.lots.{place}.follow_up") == progress.as_json
+      _ = named.add(lot_id)
+    }
+  }
+
+  expect List.filled_by(sheet.int_at("lots.size"), at => sheet.int_at("lots.{at}.id"))
+    == named.keys().sorted()
 }
 
 // Returns the ids of the claims that pass a test, newest first.
@@ -173,6 +261,9 @@ fn compare_lists(model: Model, bank: FoodBank, pantries: [Pantry]) {
       == model.ids_where(entry => entry.pantry == index)
     expect listed(bank.warehouse, "/lots/{index + 1}/write-offs", "cases")
       == model.write_offs[index]
+    expect listed(bank.warehouse, "/lots/{index + 1}/reports", "pantry_id")
+      == model.reports.filter(said => said.lot == index).map(said => said.pantry + 1)
+    compare_sheet(model, pantries[index].manager, [index])
   }
 
   for at, entry in model.entries {
@@ -187,6 +278,8 @@ fn compare_totals(model: Model, bank: FoodBank, pantries: [Pantry]) {
     expect share.int_at("used_grams") == model.used_grams(index)
     expect share.int_at("weekly_grams") == model.shares[index]
   }
+
+  compare_sheet(model, bank.warehouse, [0, 1])
 }
 
 // Takes the steps one at a time, and passes on where they lead.
@@ -213,6 +306,20 @@ test "the server agrees with a plain model" (first: Few, second: Few, steps: Ste
   play(opening + steps, compare_lists)
 }
 
+// Few random reports settle a pantry, so these runs begin with two that do.
+const both_settled: List<Step> = [
+  :reserve(0, 0, 3),
+  :collect(0, 2),
+  :recall_lot(0, :listeria),
+  :tell(Said { pantry: 0, lot: 0, told: 1, cases: [0, 1, 1, 0] }),
+  :tell(Said { pantry: 1, lot: 0, told: 1, cases: [0, 0, 0, 1] }),
+]
+
+test "the server agrees with a plain model after a recall is settled" (steps: Steps) {
+  set_time_limit(5m)
+  play(both_settled + steps, compare_lists)
+}
+
 // North has claimed three of the first lot's six cases, with half of its share. Each of these can
 // change what another of them is answered.
 const rivals: List<Step> = [
@@ -226,6 +333,7 @@ const rivals: List<Step> = [
   :change_share(0, 4),
   :recall_lot(0, :listeria),
   :recall_lot(0, :glass),
+  :tell(Said { pantry: 0, lot: 0, told: 1, cases: [0, 1, 0, 0] }),
 ]
 
 // Returns the model after two steps, if taking them in this order gives these outcomes, and leaves

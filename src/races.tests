@@ -3,8 +3,8 @@ import keys
 import tasks
 import server/scenarios
 import ./scene {
-  FoodBank, add_manager, cancel, claim_cases, fake_keys, outcome, pick_up, queue_for_lot,
-  reasons_in, recall, set_share, time_in, with_server,
+  FoodBank, add_manager, cancel, claim_cases, fake_keys, listed, outcome, pick_up, queue_for_lot,
+  reasons_in, recall, report, set_share, time_in, with_server,
 }
 
 with scenarios
@@ -254,5 +254,71 @@ test "a list that's asked for before a recall is whole, whatever is in flight" {
       at => list.int_at("recipients.{at}.waiting_cases"),
     )
     expect list.int_at("lot.cases_left") + waiting.sum() == 5
+  })
+}
+
+test "a report that races a new reason leaves its pantry on the call sheet" {
+  with_server(() => {
+    bank = FoodBank()
+    (north, lot) = (bank.add_pantry("North", share: 9000), bank.add_lot(5))
+    _ = pick_up(bank.warehouse, north.reserve(lot, 3), 3)
+    _ = recall(bank.warehouse, lot)
+
+    (reported, sheet) = simulate(only: [], () => {
+      tasks.all(
+        () => report(north.manager, lot, north.id, told: 1, cases: [0, 3, 0, 0]),
+        () => {
+          expect recall(bank.coordinator, lot, "Glass").status() == 200
+          bank.coordinator.get("/call-sheet")
+        },
+      )
+    })
+
+    expect reported.status() == 201
+    for seen in [sheet, bank.coordinator.get("/call-sheet")] {
+      expect seen.text_at("pantries.0.lots.0.follow_up.status") == "untold"
+    }
+  })
+}
+
+test "a sheet and a list each show one moment, whatever reports and reasons are in flight" {
+  with_server(() => {
+    bank = FoodBank()
+    (north, south, lot) = (bank.add_pantry("North"), bank.add_pantry("South"), bank.add_lot(5))
+    _ = recall(bank.warehouse, lot)
+    _ = report(north.manager, lot, north.id, told: 1, cases: [2, 0, 0, 0])
+
+    (_, _, sheet, list) = simulate(only: [], () => {
+      tasks.all(
+        () => report(south.manager, lot, south.id, told: 1, cases: [1, 0, 0, 0]),
+        () => recall(bank.warehouse, lot, "Glass"),
+        () => bank.coordinator.get("/call-sheet"),
+        () => bank.coordinator.get("/lots/{lot}/recipients"),
+      )
+    })
+
+    expect sheet.text_at("pantries.0.lots.0.follow_up.status")
+      == if sheet.contains("Glass") { "untold" } else { "open" }
+    expect list.text_at("recipients.0.follow_up.status")
+      == if list.contains("Glass") { "untold" } else { "open" }
+  })
+}
+
+test "two reports at once are both kept, and the one that's listed last stands" {
+  with_server(() => {
+    bank = FoodBank()
+    (north, lot) = (bank.add_pantry("North"), bank.add_lot(5))
+    _ = recall(bank.warehouse, lot)
+    clients = [north.manager, bank.warehouse]
+
+    // Each lists the reports as soon as their own is saved.
+    seen = simulate(only: [], () => tasks.map_index(2, held => {
+      expect report(clients[held], lot, north.id, told: 1, cases: [held, 0, 0, 0]).status() == 201
+      listed(clients[held], "/lots/{lot}/reports", "held_cases")
+    }))
+
+    kept = listed(bank.warehouse, "/lots/{lot}/reports", "held_cases")
+    expect kept.sorted() == [0, 1] and seen.all(so_far => so_far == kept[..so_far.size])
+    expect bank.warehouse.get("/call-sheet").int_at("pantries.size") == kept[1]
   })
 }

@@ -129,6 +129,44 @@ def each_reason_is_kept_once(bank):
             assert (status, reply["code"]) == (409, "too_many_reasons")
 
 
+def report(token, lot, pantry, told, copy=0, **given):
+    counts = dict.fromkeys(["held_cases", "destroyed_cases", "returned_cases", "given_out_cases"], 0)
+    body = {"pantry_id": pantry.id, "reasons_told": told, **counts, **given}
+    return ok(token, "POST", f"/lots/{lot}/reports", body, copy)
+
+
+def last_reports_stand(bank, pantries):
+    """Each pantry is reported clear on one copy and holding a case on the other, both at once."""
+    lot = bank.add_lot(1)
+    ok(bank.warehouse, "POST", f"/lots/{lot}/recall", {"reason": "Listeria"})
+
+    def on_sheet():
+        sheet = ok(bank.coordinator, "GET", f"/call-sheet?lots={lot}")
+        return [row["pantry_id"] for row in sheet["pantries"]]
+
+    def disagree(i):
+        return report(bank.warehouse, lot, pantries[i // 2], 1, i, held_cases=i % 2)
+
+    made = sorted(at_once(2 * PANTRIES, disagree), key=lambda each: each["id"])
+    held = {each["pantry_id"]: each["held_cases"] for each in made}
+    assert on_sheet() == [pantry.id for pantry in pantries if held[pantry.id]]
+
+    page = ok(bank.coordinator, "GET", f"/lots/{lot}/reports")
+    kept = page["items"]
+    while "next" in page:
+        page = ok(bank.coordinator, "GET", f"/lots/{lot}/reports?after={page['next']}")
+        kept += page["items"]
+    assert kept == made
+
+    def settle_during_a_new_reason(i):
+        if i == PANTRIES // 2:
+            ok(bank.coordinator, "POST", f"/lots/{lot}/recall", {"reason": "Glass"})
+        report(pantries[i].token, lot, pantries[i], 1, i)
+
+    at_once(PANTRIES, settle_during_a_new_reason)
+    assert on_sheet() == [pantry.id for pantry in pantries]
+
+
 def share_is_spent_once(bank):
     pantry = bank.add_pantry("Small", 10_500)
     lots = [bank.add_lot(100) for _ in range(7)]
@@ -193,6 +231,25 @@ def largest_input_is_exact(bank):
     ok(bank.warehouse, "POST", f"/lots/{lot}/write-offs", spoiled)
     ok(bank.warehouse, "POST", f"/lots/{lot}/recall", {"reason": name * 10})
     assert [each["collected_grams"] for each in bank.recipients(lot)] == [10**12]
+    assert report(pantry.token, lot, pantry, 1, held_cases=10**6, note=name * 10)["note"] == name * 10
+    assert ok(pantry.token, "GET", "/call-sheet")["pantries"][0]["cases_at_risk"] == 10**6
+
+
+def largest_notice_fits_on_a_sheet(bank, pantry):
+    """It has 100 lots, each with 50 reasons that are as long as a reason may be."""
+    reasons = [f"{i:02}" + "\U0001F95C" * 1998 for i in range(50)]
+
+    def recall_and_report(i):
+        lot = bank.add_lot(10**6)
+        for reason in reasons:
+            assert call(bank.warehouse, "POST", f"/lots/{lot}/recall", {"reason": reason}, i)[0] == 200
+        report(pantry.token, lot, pantry, 50, i, held_cases=10**6)
+        return str(lot)
+
+    lots = ",".join(at_once(100, recall_and_report))
+    sheet = ok(bank.coordinator, "GET", f"/call-sheet?lots={lots}")
+    assert [row["cases_at_risk"] for row in sheet["pantries"]] == [10**8]
+    assert [lot["recall_reasons"] for lot in sheet["lots"]] == [reasons] * 100
 
 
 def main():
@@ -209,10 +266,12 @@ def main():
         last_cases_go_once(bank, pantries)
         cases_are_claimed_or_written_off(bank, pantries)
         each_reason_is_kept_once(bank)
+        last_reports_stand(bank, pantries)
         share_is_spent_once(bank)
         recall_stops_a_rush(bank, pantries)
         revoking_stops_a_rush(bank)
         largest_input_is_exact(bank)
+        largest_notice_fits_on_a_sheet(bank, pantries[0])
     finally:
         for server in servers:
             server.terminate()
