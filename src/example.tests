@@ -1,17 +1,18 @@
-// README.md's example, carried on through more recalls, a search and some write-offs.
+// README.md's example, carried on through more recalls, a search, some write-offs and a follow-up.
+import json
 import keys
 import tasks
-import server/scenarios { Reply }
+import server/scenarios { Reply, TestClient }
 import server/test_db
 import ./scene {
   FoodBank, Pantry, admin, cancel, claim_cases, fake_keys, listed, outcome, pick_up, reasons_in,
-  recall, time_in, with_server, write_off,
+  recall, report, time_in, with_server, write_off,
 }
 
 with scenarios
 with Keys, keys.KeyChecks = fake_keys()
 
-test "three lots go from their arrival to their recall" {
+test "four lots go from their arrival to their recall, and the last is followed up" {
   set_time_limit(2m)
   with_server(() => {
     bank = FoodBank()
@@ -28,6 +29,15 @@ test "three lots go from their arrival to their recall" {
     recall_peppers_twice_at_once(bank)
     claim_and_write_off_beans_at_once(bank, north)
     claim_beans_during_their_recall(bank, north)
+
+    read_the_first_call_sheet(bank)
+    east = share_out_and_recall_lot_four(bank, north)
+    settle_eastside(bank, east)
+    report_unrecorded_cases(bank)
+    tell_of_a_second_reason(bank)
+    refuse_bad_reports(bank, north)
+    report_during_a_third_reason(bank)
+    reach_the_cap_on_reasons(bank)
   })
 }
 
@@ -141,4 +151,139 @@ fn claim_beans_during_their_recall(bank: FoodBank, north: Pantry) {
 
   list = bank.warehouse.get("/lots/3/recipients")
   expect list.int_at("recipients.0.waiting_cases") == 3 - list.int_at("lot.written_off_cases")
+}
+
+// Returns each row's name, cases at risk and lots.
+fn calls(client: TestClient, query: Str = "") -> List<Text> {
+  sheet = json.parse(client.get("/call-sheet{query}").body)
+  sheet.at("pantries").items().map(row => {
+    lot_ids = row.at("lots").items().map(lot => lot.at("lot_id").int())
+    "{row.at("name").text()} {row.at("cases_at_risk").int()} {lot_ids}"
+  })
+}
+
+fn progress_in(row: json.Node) -> Text {
+  "{row.at("follow_up").at("status").text()} {row.at("follow_up").at("unaccounted_cases").int()}"
+}
+
+// Returns the name, status and unaccounted cases of each of lot 4's recipients.
+fn progress(bank: FoodBank) -> List<Text> {
+  list = json.parse(bank.coordinator.get("/lots/4/recipients").body)
+  list.at("recipients").items().map(row => "{row.at("name").text()} {progress_in(row)}")
+}
+
+fn totals(bank: FoodBank) -> List<Int> {
+  list = bank.coordinator.get("/lots/4/recipients")
+  kinds = ["held", "destroyed", "returned", "given_out", "unaccounted"]
+  kinds.map(kind => list.int_at("totals.{kind}_cases"))
+}
+
+fn read_the_first_call_sheet(bank: FoodBank) {
+  expect calls(bank.coordinator) == ["Northside 13 [1, 2, 3]"]
+  sheet = bank.coordinator.get("/call-sheet")
+  topics = json.parse(sheet.json_at("pantries.0.lots"))
+  expect topics.root().items().map(progress_in) == ["untold 6", "untold 7", "untold 0"]
+  expect sheet.int_at("lots.size") == 3
+  for id in 1..=3 {
+    expect sheet.json_at("lots.{id - 1}") == bank.coordinator.get("/lots/{id}").body
+  }
+}
+
+fn share_out_and_recall_lot_four(bank: FoodBank, north: Pantry) -> Pantry {
+  (east, west) = (bank.add_pantry("Eastside", share: 100_000), bank.add_pantry("Westside"))
+  expect (east.id, west.id, bank.add_lot(30)) == (2, 3, 4)
+  _ = pick_up(bank.warehouse, north.reserve(4, 5), 2)
+  _ = pick_up(bank.warehouse, east.reserve(4, 20), 20)
+
+  expect outcome(report(bank.coordinator, 4, 1, told: 0, cases: [0, 0, 0, 0])) == "not_recalled"
+  expect outcome(bank.coordinator.get("/call-sheet?lots=1,4")) == "not_recalled"
+  list = bank.coordinator.get("/lots/4/recipients")
+  expect list.status() == 200 and not list.contains("follow_up") and not list.contains("totals")
+
+  _ = recall(bank.coordinator, 4, "Wrong label")
+  expect calls(bank.coordinator) == ["Eastside 20 [4]", "Northside 15 [1, 2, 3, 4]"]
+  expect calls(bank.coordinator, "?lots=4,1,4") == ["Eastside 20 [4]", "Northside 8 [1, 4]"]
+  east
+}
+
+fn settle_eastside(bank: FoodBank, east: Pantry) {
+  with_key = east.manager.with_header("idempotency-key", "k")
+  first = report(with_key, 4, 2, told: 1, cases: [12, 0, 0, 5])
+  again = report(with_key, 4, 2, told: 1, cases: [12, 0, 0, 5])
+  expect first.status() == 201 and again.status() == 201 and again.body == first.body
+  expect progress(bank) == ["Eastside open 3", "Northside untold 2"]
+  expect calls(bank.coordinator) == ["Northside 15 [1, 2, 3, 4]", "Eastside 15 [4]"]
+
+  expect report(east.manager, 4, 2, told: 1, cases: [0, 10, 5, 5]).status() == 201
+  expect progress(bank)[0] == "Eastside settled 0"
+  expect east.manager.get("/call-sheet").body == `{"pantries":[],"lots":[]}`
+  expect bank.cases_left(4) == 5
+}
+
+fn report_unrecorded_cases(bank: FoodBank) {
+  made = report(bank.warehouse, 4, 1, told: 1, cases: [5, 0, 0, 0], note: "Took all five")
+  expect made.status() == 201 and made.text_at("note") == "Took all five"
+  expect made.int_at("reported_by") == 3
+  expect report(bank.warehouse, 4, 3, told: 1, cases: [0, 1, 0, 0]).status() == 201
+
+  expect progress(bank) == ["Eastside settled 0", "Northside open 0", "Westside settled 0"]
+  list = bank.coordinator.get("/lots/4/recipients")
+  expect ints_in(list, ["recipients.1.collected_cases", "recipients.1.waiting_cases"]) == [2, 3]
+  expect list.int_at("recipients.2.claimed_cases") == 0 and totals(bank) == [5, 11, 5, 5, 0]
+}
+
+fn tell_of_a_second_reason(bank: FoodBank) {
+  earlier = progress(bank)
+  expect recall(bank.coordinator, 4, "Wrong label").status() == 200 and progress(bank) == earlier
+
+  _ = recall(bank.coordinator, 4, "Listeria")
+  expect progress(bank) == ["Eastside untold 0", "Northside untold 0", "Westside untold 0"]
+  expect totals(bank) == [5, 11, 5, 5, 0]
+  expect calls(bank.coordinator, "?lots=4")
+    == ["Northside 5 [4]", "Eastside 0 [4]", "Westside 0 [4]"]
+
+  for (told, status) in [(1, "untold"), (2, "settled")] {
+    expect report(bank.coordinator, 4, 2, told, [0, 10, 5, 5]).status() == 201
+    expect progress(bank)[0] == "Eastside {status} 0"
+  }
+}
+
+fn refuse_bad_reports(bank: FoodBank, north: Pantry) {
+  cora = bank.coordinator
+  expect outcome(report(cora, 4, 1, told: 3, cases: [30, 1, 0, 0])) == "unknown_reason"
+  expect outcome(report(cora, 4, 1, told: 2, cases: [30, 1, 0, 0])) == "over_lot"
+  expect report(cora, 4, 1, told: 2, cases: [0, -1, 0, 0]).status() == 400
+  three_counts =
+    `{"pantry_id":1,"reasons_told":2,"held_cases":0,"destroyed_cases":0,"returned_cases":0}`
+  expect cora.post("/lots/4/reports", three_counts).status() == 400
+  for (client, lot_id, pantry_id) in [(cora, 4, 99), (cora, 99, 1), (north.manager, 4, 2)] {
+    expect report(client, lot_id, pantry_id, told: 2, cases: [0, 0, 0, 0]).status() == 404
+  }
+
+  expect cora.get("/call-sheet?lots=4,x").status() == 400
+  expect cora.get("/call-sheet?lots=4,99").status() == 404
+  expect listed(cora, "/lots/4/reports", "pantry_id") == [2, 2, 1, 3, 2, 2]
+  expect listed(north.manager, "/lots/4/reports") == [listed(cora, "/lots/4/reports")[2]]
+  expect calls(north.manager) == ["Northside 18 [1, 2, 3, 4]"]
+  expect north.manager.get("/lots/4/recipients").status() == 403
+}
+
+fn report_during_a_third_reason(bank: FoodBank) {
+  statuses = tasks.all(
+    () => report(bank.coordinator, 4, 3, told: 2, cases: [0, 1, 0, 0]).status(),
+    () => recall(bank.coordinator, 4, "Glass").status(),
+  )
+
+  expect statuses == (201, 200) and progress(bank)[2] == "Westside untold 0"
+  expect calls(bank.coordinator).has("Westside 0 [4]")
+}
+
+fn reach_the_cap_on_reasons(bank: FoodBank) {
+  for n in 0..47 {
+    expect recall(bank.coordinator, 4, "Danger {n}").status() == 200
+  }
+
+  expect outcome(recall(bank.coordinator, 4, "One more")) == "too_many_reasons"
+  listed_again = recall(bank.coordinator, 4, "Listeria")
+  expect listed_again.status() == 200 and reasons_in(listed_again).size == 50
 }
