@@ -19,12 +19,12 @@ pub fn add_routes(edit router: http.Router<access.Credential>) {
   })
 }
 
-data Contact is Json, Row { pantry_id: Int, name: Text, contact_name: Text, phone: Text }
+data Contact is Json, Row { name: Text, contact_name: Text, phone: Text }
 
 // A lot to ask a pantry about.
 data Topic is Json { lot_id: Int, collected_cases: Int, waiting_cases: Int, follow_up: FollowUp }
 
-data Call is Json { contact: Flat<Contact>, lots: List<Topic>, cases_at_risk: Int }
+data Call is Json { pantry_id: Int, contact: Flat<Contact>, lots: List<Topic>, cases_at_risk: Int }
 
 data Sheet is Json { pantries: List<Call>, lots: List<Lot> }
 
@@ -44,6 +44,17 @@ fn Recipient.topic(self) -> Topic {
     collected_cases: @collected_cases,
     waiting_cases: @waiting_cases,
     follow_up: follow_up.assess(@reasons, @collected_cases, @standing),
+  }
+}
+
+spec fn is_settled(recipient: Recipient) -> Bool {
+  follow_up.settles(recipient.standing, recipient.reasons, recipient.collected_cases)
+}
+
+spec fn is_called(recipient: Recipient, calls: [Call]) -> Bool {
+  any call in calls {
+    call.pantry_id == recipient.pantry_id
+      and any topic in call.lots { topic.lot_id == recipient.lot_id }
   }
 }
 
@@ -75,6 +86,15 @@ fn choose_lots(edit tx: Tx, filter: Filter) -> List<Int> {
 // This isn't paged, so nobody can take a part of it for the whole. Its reads all see one moment,
 // and no status is saved, so a report and a reason that arrive at once can't leave one out of date.
 fn show_sheet(user: User, edit tx: Tx, filter: Filter) -> Sheet {
+  // Nobody who was read is left off the sheet, unless they're settled.
+  claim if succeeds {
+    every read_recipients returned found {
+      every recipient in found {
+        is_settled(recipient) or is_called(recipient, result.pantries)
+      }
+    }
+  }
+
   lot_ids = choose_lots(edit tx, filter)
   unsettled = find_unsettled(edit tx, user, lot_ids)
   contacts =
@@ -90,8 +110,24 @@ const lots_per_read = 100
 
 // Settled recipients pile up over the years, so they're dropped a few lots at a time.
 fn find_unsettled(edit tx: Tx, user: User, lot_ids: [Int]) -> List<Recipient> {
+  claim if succeeds {
+    every read_recipients returned found {
+      every recipient in found { is_settled(recipient) or result.has(recipient) }
+    }
+  }
+
+  claim if succeeds {
+    every recipient in result { not is_settled(recipient) }
+  }
+
   var unsettled = List<Recipient>()
   for some_ids in lot_ids.chunks(lots_per_read) {
+    invariant every read_recipients returned earlier {
+      every recipient in earlier { is_settled(recipient) or unsettled.has(recipient) }
+    }
+
+    invariant every recipient in unsettled { not is_settled(recipient) }
+
     found = read_recipients(edit tx, user, some_ids)
     unsettled.append(found.filter(recipient => recipient.topic().follow_up.status != :settled))
   }
@@ -110,23 +146,27 @@ fn read_recipients(edit tx: Tx, user: User, lot_ids: [Int]) -> List<Recipient> {
     """)
 }
 
+data Pantry is Row { id: Int, contact: Contact }
+
 fn read_contacts(edit tx: Tx, user: User, pantry_ids: [Int]) -> Map<Int, Contact> {
-  found = tx.all<Contact>("""
-    select id as pantry_id, name, contact_name, phone
+  found = tx.all<Pantry>("""
+    select id, name, contact_name, phone
     from {access.visible_pantries(user)} where id = any({pantry_ids})
     """)
 
-  Map.of(found, contact => (contact.pantry_id, contact))
+  Map.of(found, pantry => (pantry.id, pantry.contact))
 }
 
 fn plan_calls(unsettled: [Recipient], contacts: Map<Int, Contact>) -> List<Call> {
+  claim every recipient in unsettled { is_called(recipient, result) }
+
   var calls = unsettled.group_by(recipient => recipient.pantry_id).map((pantry_id, own) => {
     contact = contacts.get(pantry_id) else panic("whoever sees a recipient sees its pantry")
     topics = own.map(recipient => recipient.topic())
     cases_at_risk = topics.sum(topic => topic.follow_up.cases_at_risk())
-    Call { contact: Flat(contact), lots: topics, cases_at_risk }
+    Call { pantry_id, contact: Flat(contact), lots: topics, cases_at_risk }
   })
 
-  calls.sort_by(call => (-call.cases_at_risk, call.contact.value.pantry_id))
+  calls.sort_by(call => (-call.cases_at_risk, call.pantry_id))
   calls
 }
