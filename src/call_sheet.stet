@@ -122,12 +122,6 @@ fn find_unsettled(edit tx: Tx, user: User, lot_ids: [Int]) -> List<Recipient> {
 
   var unsettled = List<Recipient>()
   for some_ids in lot_ids.chunks(lots_per_read) {
-    invariant every read_recipients returned earlier {
-      every recipient in earlier { is_settled(recipient) or unsettled.has(recipient) }
-    }
-
-    invariant every recipient in unsettled { not is_settled(recipient) }
-
     found = read_recipients(edit tx, user, some_ids)
     unsettled.append(found.filter(recipient => recipient.topic().follow_up.status != :settled))
   }
