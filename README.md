@@ -2,7 +2,8 @@
 
 An HTTP service on Postgres, through which a food bank shares donations with partner pantries. The
 warehouse records lots, a coordinator gives each pantry a weekly share by weight, and pantry managers
-claim cases. A recall freezes a lot, and lists every pantry that has any of it.
+claim cases. A recall freezes a lot, lists every pantry that has any of it, and keeps each on a call
+sheet until it's settled.
 
 - **A week** begins at midnight on Monday, in `TIME_ZONE`. Unused share isn't carried over.
 - **A claim** may be collected in several trips. Canceling it returns the uncollected cases to the
@@ -10,7 +11,8 @@ claim cases. A recall freezes a lot, and lists every pantry that has any of it.
 - **A recall** returns the lot's weight to each pantry's share, even if it was collected. It stops
   cancellations too, so the amounts on its list are final.
 - **Recalling a lot again** adds to its `recall_reasons`, which has each reason once, oldest first, and
-  is `[]` until a recall. `recalled_at` and `recall_reason` stay those of the first recall.
+  is `[]` until a recall. `recalled_at` and `recall_reason` stay those of the first recall. Once a lot has
+  50, a new reason gets 409 `too_many_reasons`, and one that's listed still succeeds.
 - **A write-off** withdraws unclaimed cases that are spoiled or were miscounted. It's final. The lot
   keeps its `cases`, and they move from its `cases_left` to its `written_off_cases`.
 
@@ -27,9 +29,9 @@ installed. In production, set `DATABASE_URL` to a UTF8 database and run the prog
 creates its own tables, and several copies may share them if they have the same `TIME_ZONE` (UTC by
 default). `HOST` and `PORT` say where to listen, and `HOSTS` lists the names that it answers to.
 
-When you upgrade from a build that has no write-offs, stop each old copy. It would drop a second
-recall's reason, and fail to list the recipients of a lot with a write-off. It won't start again on
-the upgraded database.
+When you upgrade from a build that has no reports, stop each old copy. It would leave a pantry that
+has only reported off the recall list. It won't start again on the upgraded database. Every recipient
+of an earlier recall is then on the call sheet, until it's reported as settled.
 
 On an empty database, this takes one lot from its arrival to its recall:
 
@@ -51,12 +53,41 @@ On an empty database, this takes one lot from its arrival to its recall:
 The last reply has the lot, and these `recipients`. Waiting cases were claimed and never collected.
 
     [{"pantry_id":1,"name":"Northside","contact_name":"Ann","phone":"555-0100","claimed_cases":10,
-      "collected_cases":6,"collected_grams":27000,"waiting_cases":4,"canceled_cases":0}]
+      "collected_cases":6,"collected_grams":27000,"waiting_cases":4,"canceled_cases":0,
+      "follow_up":{"reasons_told":0,"held_cases":0,"destroyed_cases":0,"returned_cases":0,
+        "given_out_cases":0,"unaccounted_cases":6,"status":"untold"}}]
+
+## Following up a recall
+
+A **report** says how many of the lot's `recall_reasons` a pantry has heard, from the oldest, and what
+became of its cases. Its last report on a lot stands, and the earlier ones are kept. It may report more
+than it collected, and one with no claim joins the lot's recipients by reporting. Returned food never
+goes back on offer. This settles Northside, and empties the sheet:
+
+    api $ANN POST /lots/1/reports '{"pantry_id": 1, "reasons_told": 1, "held_cases": 0,
+      "destroyed_cases": 4, "returned_cases": 0, "given_out_cases": 2}'
+    api $WES GET /call-sheet
+
+On a recalled lot's list, each recipient's `follow_up` has its standing report's numbers, or zeros. Its
+`unaccounted_cases` are those that it collected less the four counts, and never below 0. The list's
+`totals` add up those five amounts. The `status` is the first of these that fits:
+
+| `status` | When |
+|-|-|
+| `untold` | The pantry has heard fewer reasons than the lot has now |
+| `open` | A case is held or unaccounted |
+| `settled` | Otherwise |
+
+The **call sheet** has a row in `pantries` for each pantry that's unsettled on any recalled lot, with
+its contact, its unsettled `lots`, and `cases_at_risk`, which are their held and unaccounted cases. The
+most at risk come first, and then the lowest id. The sheet's own `lots` shows each of those lots in
+full. It's never sent in part: one that needed over 1 GiB of memory would get 507. A sheet with a
+million unsettled recipients took 0.4 GiB and 8 s, and one with 30,000 took 0.1 s.
 
 ## Routes
 
 *Staff* are the warehouse, coordinators and the admin. Where a route is open to all roles, a manager
-reaches only their own pantry and its claims, and gets 404 for another's.
+reaches only their own pantry and its claims and reports, and gets 404 for another's.
 
 | Route | Who | Takes |
 |-|-|-|
@@ -73,6 +104,9 @@ reaches only their own pantry and its claims, and gets 404 for another's.
 | `POST /lots/:id/write-offs` | warehouse | `cases`, `reason` |
 | `POST /lots/:id/recall` | staff | `reason` |
 | `GET /lots/:id/recipients` | staff | Nothing. It works before a recall too, and is never paged |
+| `GET /lots/:id/reports` | all | Nothing. It lists the oldest first |
+| `POST /lots/:id/reports` | all | `pantry_id`, `reasons_told`, `held_cases`, `destroyed_cases`, `returned_cases`, `given_out_cases`, and an optional `note` |
+| `GET /call-sheet` | all | `?lots=4,1` limits it to 1 to 100 recalled lots. It's never paged |
 | `GET /claims`, `GET /claims/:id` | all | `?pantry_id=`, `?lot_id=`, `?waiting=true` |
 | `POST /claims` | manager | `lot_id`, `cases` |
 | `POST /claims/:id/cancel` | all | |
@@ -86,8 +120,11 @@ reaches only their own pantry and its claims, and gets 404 for another's.
   as ø, ł, đ and ß, don't match o, l, d and ss. Names are shown as they were recorded.
 - A refused claim, pickup, cancellation or write-off gets 409, with the `code` `recalled`,
   `not_enough_stock`, `over_share`, `over_claim` or `nothing_waiting`.
-- Send an `Idempotency-Key` header with a lot, a claim, a pickup or a write-off, so that a retry within
-  a day can't record it twice.
+- A refused report gets 409, with the first that fits of `not_recalled`, `unknown_reason` (it has heard
+  more reasons than the lot has) and `over_lot` (its four counts exceed the lot's `cases`).
+- A malformed `?lots=` gets 400, then an unknown lot 404, and then an unrecalled one 409 `not_recalled`.
+- Send an `Idempotency-Key` header with a lot, a claim, a pickup, a write-off or a report, so that a
+  retry within a day can't record it twice.
 
 ## How sure we are
 
@@ -96,13 +133,19 @@ reaches only their own pantry and its claims, and gets 404 for another's.
   share left. A pickup is allowed exactly when the lot isn't recalled and that many cases are waiting.
   A write-off is allowed exactly when the lot isn't recalled and that many cases are left. Each
   refusal names the recall, or else the limit that was passed and what's left of it.
-- No route saves a claim, a pickup, a cancellation, a write-off, a recall or a later reason unless it
-  has called for the locks in the same transaction, and what it read allows it. One reading allows
-  only one of them.
-- Each of those five routes acts on the lot or claim that it was given, for the cases and the reason
+- A report is allowed exactly when the lot is recalled, and has that many reasons and cases. Its
+  refusals come in the order above. No reason is added to a lot that has 50 or more.
+- No route saves a claim, a pickup, a cancellation, a write-off, a recall, a later reason or a report
+  unless it has called for the locks in the same transaction, and what it read allows it. One reading
+  allows only one of them.
+- Each of those six routes acts on the lot or claim that it was given, for the cases, reason or report
   given. It succeeds only once it has, or if it's a recall whose reason the lot already lists. Given a
-  valid request from the right role, it refuses only what doesn't fit or is recalled, unless a lookup
-  or a write fails.
+  valid request from the right role, it refuses only what these rules don't allow, or a cancellation
+  that's recalled or has nothing waiting, unless a lookup or a write fails.
+- The rule for a status gives `settled` exactly when the report covers every reason, accounts for every
+  collected case and holds none, and `untold` exactly when it has heard too few reasons.
+- Each unsettled recipient that the call sheet reads is on the sheet, with that lot. Finding the lots,
+  their recipients and the standing reports is only tested.
 - A caller passes as a manager, the warehouse, a coordinator, the admin or staff only if their
   account has such a role, and a manager only for their account's pantry.
 - A caller's account is only read after a call to hold their token, and the two routes that end a
@@ -112,8 +155,8 @@ The proofs stop at the SQL. They know which functions were called, and not what 
 reads or saves. Nor do they cover signing in, reading a request or writing a reply.
 
 **Checked by the server on every call:** the recall list has every pantry that a second query finds
-among the lot's claims, and accounts for every case that's neither left nor written off. It's proved
-that no list is sent which fails that check. The request would get a 500 instead.
+among the lot's claims and reports, and accounts for every case that's neither left nor written off.
+It's proved that no list is sent which fails that check. The request would get a 500 instead.
 
 **Checked by the database at every commit,** whichever route or program made the change:
 - Each case of a lot is exactly one of unclaimed, waiting, collected or written off, and pickups don't
@@ -124,19 +167,23 @@ that no list is sent which fails that check. The request would get a 500 instead
   pickup or write-off.
 - A lot's product, source, case weight and number of cases never change.
 - No lot, claim or pickup is deleted or moved to another pantry.
-- No write-off or reason for a recall is changed or deleted.
+- No write-off, report or reason for a recall is changed or deleted.
+- A new reason doesn't take its lot past 50. A new report is on a recalled lot, and has no more reasons
+  or cases than the lot does.
 
 **Only tested:**
 - The SQL, including each pantry's amounts and contact on the recall list, and the lists' filters.
-- That a lot shows each of its reasons once and in order, and that a search ignores accents.
+- That a pantry's last report stands, and that a report changes no lot, claim, pickup or share.
+- Each `follow_up` and the `totals` on the recall list, and the call sheet's amounts, order and `lots`.
+ of its reasons once and in order, and that a search ignores accents.
 - That a recall isn't dated before a claim or a pickup of its lot, so long as the database's clock
   isn't set back, and that each record is saved with the account that made it.
 - That a token finds its own account, and saves nothing once it has been replaced or revoked, even by
   a request that had already begun.
 - Which week it is, and that a retry is recorded once, even after a crash.
 - Which roles and rows each route allows, and that a manager's replies don't depend on another
-  pantry's share, contact or pickups, or on whose a claim is. The cases left in a lot, and
+  pantry's share, contact, pickups or reports, or on whose a claim is. The cases left in a lot, and
   gaps in ids, do show that others have claimed or collected something.
 - That requests which overlap end as if one had come first. Each pair of claims, pickups,
-  cancellations, write-offs, share changes and recalls is raced and compared with a plain model, and a
-  crowd uses two real copies of the server at once (test/rush.py).
+  cancellations, write-offs, share changes, recalls and reports is raced and compared with a plain
+  model, and a crowd uses two real copies of the server at once (test/rush.py).
