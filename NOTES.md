@@ -1,15 +1,15 @@
 # Notes
 
 ## Open questions
-- **Should a pantry have to account for unrecorded cases that it once reported?** It doesn't now. One
-  that collected 2 and reported holding 5 is settled by a later report of 2 destroyed, since only its
-  last report and its recorded pickups count. The other 3 then show only in the lot's reports.
+None.
 
 ## Rules that must always hold
 1. **Each case of a lot is exactly one of unclaimed, waiting, collected or written off.** So it's never
    promised twice, even when claims and write-offs for the last cases arrive at once.
-2. **No claim takes a pantry over its share for the week,** even when its managers claim at once.
-3. **Once a lot is recalled, nobody can claim it or collect it.** It changes only by gaining reasons.
+2. **No claim takes a pantry over its share for the week,** whether it's made or handed over, even when
+   several arrive at once.
+3. **Once a lot is recalled, nobody can claim it, collect it or hand it over.** It changes only by
+   gaining reasons.
 4. **The recall list names every pantry that ever claimed, collected or reported on the lot,** with
    how much it has and whom to phone, however long ago that was.
 5. **A pantry never collects more than it claimed,** and food that it has collected can't be
@@ -17,8 +17,8 @@
 6. **A manager sees and changes only their own pantry's claims,** and nobody does another role's job.
 7. **A lot stays as it was recorded.** Its product, source, case weight and number of cases never
    change.
-8. **A lot, a claim, a pickup, a write-off or a report that's retried with its key within a day is
-   recorded once.**
+8. **A lot, a claim, a handover, a pickup, a write-off or a report that's retried with its key within a
+   day is recorded once.**
 9. **Once the admin is told that a token is replaced or revoked, nothing more is saved with it.**
 10. **No reason for a recall is lost once it has been answered with 200,** even when two arrive at
     once.
@@ -33,6 +33,9 @@
     never goes back on offer.
 16. **A manager never sees or makes another pantry's reports.**
 17. **A lot that has 50 reasons or more gains no other,** and keeps those that it has.
+18. **Cases that are handed over are never on offer in between, and never wait for both pantries.**
+19. **A refused handover changes nothing.**
+20. **A manager's replies never name the other pantry in a handover.**
 
 ## Other rules
 - A manager's own claims are their pantry's, whichever of its managers made them.
@@ -48,6 +51,8 @@
   share, the refusal names the stock.
 - A claim counts against the week in which it was made, whenever it's collected. It never expires.
   One that's still waiting for its lot as the week turns counts against the week that's ending.
+- A handover's new claim has to fit the receiving pantry's share for this week, so one with no share
+  can't be handed anything. The weight returns to the old pantry's share for the old claim's week.
 - Reasons for a recall that differ at all, even in case, spaces or accents, are both listed.
 - The recall list includes a pantry that canceled all that it claimed. Those that collected the most
   come first, and each has its contact as it is now.
@@ -56,6 +61,9 @@
 - A pantry that collected nothing, or canceled all that it claimed, is `untold` until it has a report.
 - The last report stands even if it has heard fewer reasons or counts fewer cases than an earlier one,
   so it can put a settled pantry back on the call sheet.
+- Only the standing report and the recorded pickups count, so that a later report can correct a
+  miscount. A pantry that collected 2 and reported holding 5 is settled by a later report of 2
+  destroyed. The owner has settled that this stays.
 - `over_lot` compares one report with the lot's `cases`, including any written off. Several pantries'
   reports may together exceed them.
 - A report's 400 comes before its 404, and that before any 409. One without a `note` is shown without
