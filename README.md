@@ -175,7 +175,7 @@ It's proved that no list is sent which fails that check. The request would get a
 - The SQL, including each pantry's amounts and contact on the recall list, and the lists' filters.
 - That a pantry's last report stands, and that a report changes no lot, claim, pickup or share.
 - Each `follow_up` and the `totals` on the recall list, and the call sheet's amounts, order and `lots`.
- of its reasons once and in order, and that a search ignores accents.
+- That a lot shows each of its reasons once and in order, and that a search ignores accents.
 - That a recall isn't dated before a claim or a pickup of its lot, so long as the database's clock
   isn't set back, and that each record is saved with the account that made it.
 - That a token finds its own account, and saves nothing once it has been replaced or revoked, even by
