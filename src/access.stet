@@ -260,16 +260,15 @@ Shares is tables.Shared {
   fixed = ["pantry_id"]
 }
 
-pub fn visible_shares(user: User) -> sql.Rows<Shares> {
-  all = Shares.rows().read_only()
-  if user.confined_to() is some(pantry_id) { all.where("pantry_id = {pantry_id}") } else { all }
-}
+pub fn visible_shares(user: User) -> sql.Rows<Shares> { shares_to_lock(user).read_only() }
 
 pub fn shares_to_edit(_: Coordinator) -> sql.Writable<Shares, sql.Everyone> { Shares.rows() }
 
-// package.stet lets only ledger.stet call this.
-pub fn share_to_lock(manager: Manager) -> sql.Writable<Shares, sql.Everyone> {
-  Shares.rows().where("pantry_id = {manager.pantry_id}")
+// Staff reach every pantry's share, and a manager only their own pantry's. package.stet lets only
+// ledger.stet call this.
+pub fn shares_to_lock(user: User) -> sql.Writable<Shares, sql.Everyone> {
+  pantry_id = user.confined_to() else return Shares.rows()
+  Shares.rows().where("pantry_id = {pantry_id}")
 }
 
 pub type Claims {}

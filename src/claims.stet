@@ -96,7 +96,7 @@ fn make_claim(manager: Manager, edit tx: Tx, new: NewClaim) -> Created<Claim> {
 
   week = weeks.current(edit tx)
   var allowance = Allowance {
-    weekly_grams: ledger.lock_share(edit tx, manager),
+    weekly_grams: ledger.lock_share(edit tx, manager.user, manager.pantry_id),
     used_grams: ledger.used_grams(edit tx, manager.user, manager.pantry_id, week),
   }
 

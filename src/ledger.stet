@@ -45,8 +45,11 @@ pub fn lock_claim(edit tx: Tx, user: User, claim_id: Int) -> Held {
 
 // Locks the share, so that a pantry's claims on different lots take turns, and returns its size.
 // What's been used has to be read in a later statement, to see what was claimed during the wait.
-pub fn lock_share(edit tx: Tx, manager: Manager) -> ShareGrams {
-  tx.one<ShareGrams>("select weekly_grams from {access.share_to_lock(manager)} for no key update")
+pub fn lock_share(edit tx: Tx, user: User, pantry_id: Int) -> ShareGrams {
+  tx.one<ShareGrams>("""
+    select weekly_grams from {access.shares_to_lock(user)}
+    where pantry_id = {pantry_id} for no key update
+    """)
     else 0
 }
 

@@ -54,8 +54,8 @@ claim before ledger.add_claim(_, manager, lot_id, week, cases) inside db.change 
     locked_id == lot_id
       and not stock.is_recalled
       and cases <= stock.cases_left
-      and any ledger.lock_share(_, holder) returned weekly_grams {
-        holder.pantry_id == manager.pantry_id
+      and any ledger.lock_share(_, _, holder_id) returned weekly_grams {
+        holder_id == manager.pantry_id
           and any ledger.used_grams(_, user, pantry_id, summed_week) returned used_grams {
             user.account == manager.user.account
               and pantry_id == manager.pantry_id

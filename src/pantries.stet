@@ -28,6 +28,11 @@ fn show_pantry(user: User, edit tx: Tx, id: Int) -> Pantry {
   error.found(tx.find<Pantry>(access.visible_pantries(user), id))
 }
 
+// Fails with 404 unless the user may reach the pantry.
+pub fn check_visible(user: User, edit tx: Tx, id: Int) {
+  _ = error.found(tx.one<Int>("select id from {access.visible_pantries(user)} where id = {id}"))
+}
+
 // A person dials this, so any form will do, as long as there's a number in it.
 type Phone = Text
   where it.char_count() <= 200 and it.bytes.any(byte => byte.is_digit()), "must be a phone number"

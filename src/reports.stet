@@ -14,6 +14,7 @@ import ./fields { Paging, Reason }
 import ./follow_up { Tally }
 import ./ledger
 import ./lots
+import ./pantries
 
 pub fn add_routes(edit router: http.Router<access.Credential>) {
   router.query("GET /lots/:id/reports", list_reports)
@@ -39,11 +40,6 @@ fn show_report(user: User, edit tx: Tx, id: Int) -> Report {
   row.required(tx.find<Report>(access.visible_reports(user), id))
 }
 
-// Fails with 404 unless the user may reach the pantry.
-fn check_pantry(user: User, edit tx: Tx, id: Int) {
-  _ = error.found(tx.one<Int>("select id from {access.visible_pantries(user)} where id = {id}"))
-}
-
 data NewReport is Json { pantry_id: Int, tally: Flat<Tally>, note: Reason? }
 
 fn record_report(user: User, edit tx: Tx, id: Int, new: NewReport) -> Created<Report> {
@@ -56,7 +52,7 @@ fn record_report(user: User, edit tx: Tx, id: Int, new: NewReport) -> Created<Re
 
   // A report that fits is never turned away, unless a read or a write fails.
   claim if fails {
-    check_pantry failed
+    pantries.check_visible failed
       or ledger.lock_lot failed
       or lots.find_counts failed
       or ledger.add_report failed
@@ -69,7 +65,7 @@ fn record_report(user: User, edit tx: Tx, id: Int, new: NewReport) -> Created<Re
     lot_id == id and ledger.lock_lot(lot_id: id) returned _
   }
 
-  check_pantry(user, edit tx, new.pantry_id)
+  pantries.check_visible(user, edit tx, new.pantry_id)
   _ = ledger.lock_lot(edit tx, id)
   lot = lots.find_counts(edit tx, id)
   if follow_up.report_refusal(lot, new.tally.value) is some(refusal) { fail refusal.error() }

@@ -9,6 +9,7 @@ import ./access { Coordinator, User }
 import ./allotment { Allowance }
 import ./fields { ShareGrams }
 import ./ledger
+import ./pantries
 import ./weeks
 
 pub fn add_routes(edit router: http.Router<access.Credential>) {
@@ -19,7 +20,7 @@ pub fn add_routes(edit router: http.Router<access.Credential>) {
 data ThisWeek is Json { week: Date, weekly_grams: Int, used_grams: Int, remaining_grams: Int }
 
 fn show_share(user: User, edit tx: Tx, id: Int) -> ThisWeek {
-  _ = error.found(tx.one<Int>("select id from {access.visible_pantries(user)} where id = {id}"))
+  pantries.check_visible(user, edit tx, id)
   week = weeks.current(edit tx)
   shares = access.visible_shares(user)
   weekly_grams =
