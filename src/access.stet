@@ -146,17 +146,14 @@ pub Warehouse is verbs.Caller<Credential> {
 
 pub fn Warehouse.as_staff(self) -> Staff { Staff { user: @user } }
 
-pub check Coordinator {}
+pub check Coordinator { pub user: User }
 
 pub Coordinator is verbs.Caller<Credential> {
   checks = ["coordinator"]
   fn admit(take by: SignedIn<Credential>, _given: (), edit tx: Tx) -> Coordinator {
-    claim if succeeds {
-      any account_with_role returned account { account.role == :coordinator }
-    }
+    claim if succeeds { result.user.account.role == :coordinator }
 
-    _ = account_with_role(edit tx, by, [:coordinator])
-    Coordinator {}
+    Coordinator { user: User { account: account_with_role(edit tx, by, [:coordinator]) } }
   }
 }
 

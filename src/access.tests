@@ -5,14 +5,15 @@ import server/request_search
 import server/scenarios
 import server/test_db
 import ./scene {
-  FoodBank, add_manager, add_staff, admin, cancel, fake_keys, pantry_body, pick_up, recall, report,
-  with_server, write_off,
+  FoodBank, add_manager, add_staff, admin, cancel, fake_keys, hand_over, pantry_body, pick_up,
+  recall, report, with_server, write_off,
 }
 
 with scenarios
 with Keys, keys.KeyChecks = fake_keys()
 
-// Gives a pantry claims that are partly collected, waiting, canceled and recalled, and reports.
+// Gives a pantry claims that are partly collected, waiting, canceled, handed over and recalled, and
+// reports.
 fn set_up_pantry(name: Str) -> Customer {
   bank = FoodBank()
   pantry = bank.add_pantry(name, share: 20_000)
@@ -31,6 +32,8 @@ fn set_up_pantry(name: Str) -> Customer {
 
   leaver = add_manager("{name}'s deputy", pantry.id)
   leaver_id = leaver.get("/me").int_at("id")
+  neighbor = bank.add_pantry("{name}'s neighbor", share: 20_000)
+  _ = hand_over(bank.coordinator, neighbor.reserve(lot, 1), pantry.id)
   Customer {
     people: [pantry.manager],
     staff: [admin(), bank.coordinator, bank.warehouse],
@@ -41,6 +44,7 @@ fn set_up_pantry(name: Str) -> Customer {
       "GET /lots/:id/recipients",
       "GET /lots/:id/write-offs",
       "POST /claims/:id/pickups",
+      "POST /claims/:id/handover",
     ],
     never_changes: [
       ([pantry.manager, bank.warehouse], "select * from share"),
@@ -59,7 +63,7 @@ fn set_up_pantry(name: Str) -> Customer {
       ),
       (
         bank.coordinator,
-        "POST PUT PATCH DELETE /* except /pantries/* /lots/:id/recall /lots/:id/reports /claims/:id/cancel",
+        "POST PUT PATCH DELETE /* except /pantries/* /lots/:id/recall /lots/:id/reports /claims/:id/cancel /claims/:id/handover",
       ),
       (
         admin(),

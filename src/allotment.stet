@@ -17,7 +17,13 @@ pub fn Allowance.remaining_grams(self) -> Int {
 }
 
 // What the warehouse is holding for one claim.
-pub data Held { lot_id: Int, waiting_cases: Size, is_recalled: Bool }
+pub data Held {
+  lot_id: Int,
+  pantry_id: Int,
+  case_grams: CaseGrams,
+  waiting_cases: Size,
+  is_recalled: Bool,
+}
 
 pub type Refusal =
   | recalled
@@ -25,6 +31,8 @@ pub type Refusal =
   | over_share(remaining_grams: Int)
   | over_claim(waiting_cases: Int)
   | nothing_waiting
+  | nothing_to_hand_over
+  | same_pantry
 
 pub fn Refusal.error(self) -> error.Error {
   match self {
@@ -37,6 +45,9 @@ pub fn Refusal.error(self) -> error.Error {
       error.conflict("Cases waiting for this claim: {cases}.", code: "over_claim")
     :nothing_waiting =>
       error.conflict("The claim has no cases left to cancel.", code: "nothing_waiting")
+    :nothing_to_hand_over =>
+      error.conflict("The claim has no cases left to hand over.", code: "nothing_waiting")
+    :same_pantry => error.conflict("The claim is already that pantry's.", code: "same_pantry")
   }
 }
 
@@ -85,6 +96,16 @@ pub fn cancel_refusal(held: Held) -> Refusal? {
 
   if held.is_recalled { return :recalled }
   if held.waiting_cases == 0 { return :nothing_waiting }
+  none
+}
+
+// The cases become a claim of the receiving pantry's, so they have to fit its allowance.
+pub fn handover_refusal(held: Held, receiver_id: Int, allowance: Allowance) -> Refusal? {
+  if receiver_id == held.pantry_id { return :same_pantry }
+  if held.is_recalled { return :recalled }
+  if held.waiting_cases == 0 { return :nothing_to_hand_over }
+  remaining = allowance.remaining_grams()
+  if held.waiting_cases * held.case_grams > remaining { return :over_share(remaining) }
   none
 }
 

@@ -1,4 +1,5 @@
-// A pantry's managers claim cases from a lot, and may cancel those that they haven't collected.
+// A pantry's managers claim cases from a lot, and may cancel those that they haven't collected. A
+// coordinator may hand those over to another pantry.
 import error
 import json { Json }
 import sql { Row }
@@ -7,10 +8,11 @@ import server/db { Page, Tx }
 import server/http { Created }
 import server/row_ids { Id }
 import server/verbs { Verbs }
-import ./access { Claims, Manager, User }
+import ./access { Claims, Coordinator, Manager, User }
 import ./allotment { Allowance }
 import ./fields { Cases, Paging }
 import ./ledger
+import ./pantries
 import ./weeks
 
 pub fn add_routes(edit router: http.Router<access.Credential>) {
@@ -18,6 +20,7 @@ pub fn add_routes(edit router: http.Router<access.Credential>) {
   router.query("GET /claims/:id", show_claim)
   router.change("POST /claims", make_claim)
   router.change("POST /claims/:id/cancel", cancel_claim)
+  router.change("POST /claims/:id/handover", hand_over_claim)
 }
 
 // Each of a claim's cases has been collected, has been canceled, or is waiting at the warehouse.
@@ -133,4 +136,24 @@ fn cancel_claim(user: User, edit tx: Tx, id: Int) -> Claim {
 
   ledger.cancel(edit tx, user, id, held)
   show_claim(user, edit tx, id)
+}
+
+data Handover is Json { pantry_id: Int }
+
+fn hand_over_claim(coordinator: Coordinator, edit tx: Tx, id: Int, to: Handover) -> Created<Claim> {
+  user = coordinator.user
+  pantries.check_visible(user, edit tx, to.pantry_id)
+  week = weeks.current(edit tx)
+  weekly_grams = ledger.lock_share(edit tx, user, to.pantry_id)
+  held = ledger.lock_claim(edit tx, user, id)
+
+  // This is added up last, since a cancellation may free some of the share during the wait.
+  used_grams = ledger.used_grams(edit tx, user, to.pantry_id, week)
+  allowance = Allowance { weekly_grams, used_grams }
+  if allotment.handover_refusal(held, to.pantry_id, allowance) is some(refusal) {
+    fail refusal.error()
+  }
+
+  new_id = ledger.hand_over(edit tx, coordinator, id, held, to.pantry_id, week)
+  Created(show_claim(user, edit tx, new_id))
 }

@@ -1,12 +1,14 @@
 // The locks and the writes that change a lot, its claims or its reports.
 //
 // Every such change is made under the lot's lock, so what a handler has read of the lot stays true
-// until it commits. A new claim also holds its pantry's share, and takes that lock first.
+// until it commits. A new claim, whether it's made or handed over, also holds its pantry's share,
+// and takes that lock first.
 import error
+import sql { Row }
 import time { Date }
 import server/db { Tx }
 import server/row
-import ./access { Manager, Staff, User, Warehouse }
+import ./access { Coordinator, Manager, Staff, User, Warehouse }
 import ./allotment { Held, Stock }
 import ./fields { Cases, Reason, ShareGrams }
 import ./follow_up { Tally }
@@ -17,6 +19,8 @@ pub fn lock_lot(edit tx: Tx, lot_id: Int) -> Stock {
     from {access.lots_for_ledger()} where id = {lot_id} for no key update
     """))
 }
+
+data LotAndPantry is Row { lot_id: Int, pantry_id: Int }
 
 // Locks the claim's lot. Another pantry's claim gets 404, and nothing is locked.
 pub fn lock_claim(edit tx: Tx, user: User, claim_id: Int) -> Held {
@@ -34,13 +38,21 @@ pub fn lock_claim(edit tx: Tx, user: User, claim_id: Int) -> Held {
   }
 
   claims = access.visible_claims(user)
-  lot_id = error.found(tx.one<Int>("select lot_id from {claims} where id = {claim_id}"))
+  LotAndPantry { lot_id, pantry_id } = error.found(
+    tx.one<LotAndPantry>("select lot_id, pantry_id from {claims} where id = {claim_id}")
+  )
   stock = lock_lot(edit tx, lot_id)
 
   // This can't be read with the lot's id, since it may change during the wait for the lock.
   waiting_cases =
     row.required(tx.one<Size>("select waiting_cases from {claims} where id = {claim_id}"))
-  Held { lot_id, waiting_cases, is_recalled: stock.is_recalled }
+  Held {
+    lot_id,
+    pantry_id,
+    case_grams: stock.case_grams,
+    waiting_cases,
+    is_recalled: stock.is_recalled,
+  }
 }
 
 // Locks the share, so that a pantry's claims on different lots take turns, and returns its size.
@@ -73,10 +85,20 @@ pub fn add_claim(edit tx: Tx, manager: Manager, lot_id: Int, week: Date, cases: 
     "update {access.lots_for_ledger()} set cases_left = cases_left - {cases} where id = {lot_id}"
   )
 
+  insert_claim(edit tx, manager.user, lot_id, manager.pantry_id, week, cases)
+}
+
+fn insert_claim(
+  edit tx: Tx,
+  user: User,
+  lot_id: Int,
+  pantry_id: Int,
+  week: Date,
+  cases: Int,
+) -> Int {
   row.required(tx.execute_one<Int>("""
-    insert into {access.claims_for_ledger(manager.user)}
-      (lot_id, pantry_id, week, cases, claimed_by)
-    values ({lot_id}, {manager.pantry_id}, {week}, {cases}, {manager.user.account.id}) returning id
+    insert into {access.claims_for_ledger(user)} (lot_id, pantry_id, week, cases, claimed_by)
+    values ({lot_id}, {pantry_id}, {week}, {cases}, {user.account.id}) returning id
     """))
 }
 
@@ -104,6 +126,23 @@ pub fn cancel(edit tx: Tx, user: User, claim_id: Int, held: Held) {
     where id = {held.lot_id}
     """)
 
+  mark_canceled(edit tx, user, claim_id, held)
+}
+
+// Returns the new claim's id. The lot's row is left alone, so the cases are never on offer.
+pub fn hand_over(
+  edit tx: Tx,
+  coordinator: Coordinator,
+  claim_id: Int,
+  held: Held,
+  receiver_id: Int,
+  week: Date,
+) -> Int {
+  mark_canceled(edit tx, coordinator.user, claim_id, held)
+  insert_claim(edit tx, coordinator.user, held.lot_id, receiver_id, week, held.waiting_cases)
+}
+
+fn mark_canceled(edit tx: Tx, user: User, claim_id: Int, held: Held) {
   tx.must_change("""
     update {access.claims_for_ledger(user)}
     set canceled_cases = {held.waiting_cases}, canceled_at = now(), canceled_by = {user.account.id}

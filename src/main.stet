@@ -34,6 +34,7 @@ claim never uses Db.write except [
   ledger.add_claim,
   ledger.add_pickup,
   ledger.cancel,
+  ledger.hand_over,
   ledger.add_write_off,
   ledger.recall,
   ledger.add_reason,

@@ -6,8 +6,8 @@ import server/scenarios { TestClient, anonymous, wait }
 import server/test_db
 import ./access { Role }
 import ./scene {
-  FoodBank, add_manager, add_staff, admin, cancel, claim_cases, fake_keys, hold_locks, lot_body,
-  pantry_body, pick_up, recall, report, report_body, with_server, write_off,
+  FoodBank, add_manager, add_staff, admin, cancel, claim_cases, fake_keys, hand_over, hold_locks,
+  lot_body, pantry_body, pick_up, recall, report, report_body, saved_rows, with_server, write_off,
 }
 
 with scenarios
@@ -42,6 +42,7 @@ fn jobs() -> List<Job> {
     Job("GET /claims/1/pickups", everyone),
     Job("POST /claims/1/pickups", [:warehouse], `{"cases":1}`),
     Job("POST /claims/1/cancel", everyone),
+    Job("POST /claims/2/handover", [:coordinator], `{"pantry_id":2}`),
     Job("GET /lots/1/write-offs", staff),
     Job("POST /lots/1/write-offs", [:warehouse], `{"cases":1,"reason":"Mold"}`),
     Job("GET /lots/1/recipients", staff),
@@ -65,7 +66,9 @@ fn as_role(role: Role, scene: fn(TestClient)) {
     bank = FoodBank()
     north = bank.add_pantry("North", share: 9000)
     _ = add_staff("spare", "warehouse")
-    _ = north.reserve(bank.add_lot(5), 2)
+    _ = bank.add_pantry("East", share: 9000)
+    lot = bank.add_lot(7)
+    for _ in 0..2 { _ = north.reserve(lot, 2) }
     _ = recall(bank.warehouse, bank.add_lot(5))
     scene(match role {
       :manager => north.manager
@@ -126,6 +129,17 @@ test "each record is saved with the account that made it" {
   })
 }
 
+test "both sides of a handover are saved with its coordinator's account" {
+  with_server(() => {
+    bank = FoodBank()
+    (north, south) = (bank.add_pantry("North", share: 9000), bank.add_pantry("South", share: 9000))
+    _ = hand_over(bank.coordinator, north.reserve(bank.add_lot(5), 2), south.id)
+
+    expect_accounts("select claimed_by from claim order by id", [north.manager, bank.coordinator])
+    expect_accounts("select canceled_by from claim where id = 1", [bank.coordinator])
+  })
+}
+
 // The admin's request that ends a token.
 data Ending { method: Text, account_id: Int }
 
@@ -141,16 +155,6 @@ fn with_each_write_and_ending(scene: fn(TestClient, Job, Ending)) {
   as_role(role, client => {
     scene(client, job, Ending { method, account_id: client.get("/me").int_at("id") })
   })
-}
-
-fn saved_rows() -> List<List<Text?>> {
-  test_db.rows("""
-    select pantry::text from pantry union select share::text from share
-    union select lot::text from lot union select claim::text from claim
-    union select pickup::text from pickup union select write_off::text from write_off
-    union select later_reason::text from later_reason union select report::text from report
-    order by 1
-    """)
 }
 
 test "no write is saved if its token ends while its body arrives" {

@@ -111,6 +111,15 @@ pub fn cancel(client: TestClient, claim_id: Int) -> Reply {
   client.post("/claims/{claim_id}/cancel", "")
 }
 
+pub fn hand_over(client: TestClient, claim_id: Int, pantry_id: Int) -> Reply {
+  client.post("/claims/{claim_id}/handover", json.object().put("pantry_id", pantry_id).finish())
+}
+
+// Returns a claim's cases, and how many are collected, waiting and canceled.
+pub fn amounts_in(reply: Reply) -> List<Int> {
+  ["cases", "collected_cases", "waiting_cases", "canceled_cases"].map(name => reply.int_at(name))
+}
+
 pub fn write_off(client: TestClient, lot_id: Int, cases: Int, reason: Str = "Crushed") -> Reply {
   body = json.object().put("cases", cases).put("reason", reason)
   client.post("/lots/{lot_id}/write-offs", body.finish())
@@ -192,6 +201,16 @@ pub fn FoodBank.overtake_recall(
   )
 
   (recalled, other)
+}
+
+pub fn saved_rows() -> List<List<Text?>> {
+  test_db.rows("""
+    select pantry::text from pantry union select share::text from share
+    union select lot::text from lot union select claim::text from claim
+    union select pickup::text from pickup union select write_off::text from write_off
+    union select later_reason::text from later_reason union select report::text from report
+    order by 1
+    """)
 }
 
 pub fn time_in(reply: Reply, path: Str) -> Moment { json.decode<Moment>(reply.json_at(path)) }
