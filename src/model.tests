@@ -5,8 +5,8 @@ import keys
 import tasks
 import server/scenarios { TestClient, day, move_clock }
 import ./scene {
-  FoodBank, Pantry, cancel, claim_cases, fake_keys, listed, outcome, pick_up, queue_for_lot, recall,
-  reasons_in, report, set_share, with_server, write_off,
+  FoodBank, Pantry, cancel, claim_cases, fake_keys, hand_over, listed, outcome, pick_up,
+  queue_for_lot, recall, reasons_in, report, set_share, with_server, write_off,
 }
 
 with scenarios
@@ -28,6 +28,7 @@ type Step =
   | reserve(pantry: Index, lot: Index, cases: Few)
   | collect(which: Recent, cases: Few)
   | give_up(which: Recent)
+  | pass_on(which: Recent, pantry: Index)
   | spoil(lot: Index, cases: Few)
   | change_share(pantry: Index, kilograms: Few)
   | recall_lot(lot: Index, danger: Danger)
@@ -96,6 +97,17 @@ fn Model.give_up(edit self, at: Int) -> Text {
   "ok"
 }
 
+fn Model.pass_on(edit self, at: Int, pantry: Index) -> Text {
+  (lot, cases) = (@entries[at].lot, @entries[at].waiting())
+  if pantry == @entries[at].pantry { return "same_pantry" }
+  if @is_recalled(lot) { return "recalled" }
+  if cases == 0 { return "nothing_waiting" }
+  if @used_grams(pantry) + cases * case_grams[lot] > @shares[pantry] { return "over_share" }
+  @entries[at].canceled += cases
+  @entries.push(Entry { pantry, lot, week: @week, cases })
+  "ok"
+}
+
 fn Model.spoil(edit self, lot: Index, cases: Int) -> Text {
   if @is_recalled(lot) { return "recalled" }
   if cases > @cases_left(lot) { return "not_enough_stock" }
@@ -144,6 +156,7 @@ fn Model.apply(edit self, step: Step, seen: Model) -> Text {
     :reserve(pantry, lot, cases) => return @reserve(pantry, lot, cases)
     :collect(which, cases) => return @collect(seen.find(which) else return "skipped", cases)
     :give_up(which) => return @give_up(seen.find(which) else return "skipped")
+    :pass_on(which, pantry) => return @pass_on(seen.find(which) else return "skipped", pantry)
     :spoil(lot, cases) => return @spoil(lot, cases)
     :change_share(pantry, kilograms) => @shares[pantry] = kilograms * 1000
     :recall_lot(lot, danger) => _ = @reasons[lot].push_unique(danger.name)
@@ -166,6 +179,10 @@ fn send(step: Step, seen: Model, bank: FoodBank, pantries: [Pantry]) -> Text {
     :give_up(which) => {
       at = seen.find(which) else return "skipped"
       cancel(pantries[seen.entries[at].pantry].manager, at + 1)
+    }
+    :pass_on(which, pantry) => {
+      at = seen.find(which) else return "skipped"
+      hand_over(bank.coordinator, at + 1, pantry + 1)
     }
     :spoil(lot, cases) => write_off(bank.warehouse, lot + 1, cases)
     :change_share(pantry, kilograms) => set_share(bank.coordinator, pantry + 1, kilograms * 1000)
@@ -329,6 +346,7 @@ const rivals: List<Step> = [
   :reserve(1, 0, 2),
   :collect(0, 2),
   :give_up(0),
+  :pass_on(0, 1),
   :spoil(0, 2),
   :change_share(0, 4),
   :recall_lot(0, :listeria),

@@ -3,8 +3,8 @@ import keys
 import tasks
 import server/scenarios
 import ./scene {
-  FoodBank, add_manager, cancel, claim_cases, fake_keys, listed, outcome, pick_up, queue_for_lot,
-  reasons_in, recall, report, set_share, time_in, with_server,
+  FoodBank, add_manager, cancel, claim_cases, fake_keys, hand_over, listed, outcome, pick_up,
+  queue_for_lot, reasons_in, recall, report, set_share, time_in, with_server,
 }
 
 with scenarios
@@ -183,6 +183,91 @@ test "a cancellation that races a recall is saved before it, or refused" {
     waiting = list.int_at("recipients.0.waiting_cases")
     expect (canceled == "ok" and waiting == 0) or (canceled == "recalled" and waiting == 3)
     expect bank.coordinator.get("/lots/{lot}/recipients").body == list.body
+  })
+}
+
+test "a claim that's handed to two pantries at once goes to one, and is never seen in between" {
+  with_server(() => {
+    bank = FoodBank()
+    pantries = ["North", "South", "East"].map(name => bank.add_pantry(name, share: 9000))
+    lot = bank.add_lot(3)
+    id = pantries[0].reserve(lot, 3)
+
+    (handed, claimed, list) = simulate(only: [], () => {
+      tasks.all(
+        () => tasks.map_index(2, i => outcome(hand_over(bank.coordinator, id, pantries[i + 1].id))),
+        () => outcome(claim_cases(pantries[0].manager, lot, 1)),
+        () => bank.warehouse.get("/claims?waiting=true"),
+      )
+    })
+
+    expect handed.sorted() == ["nothing_waiting", "ok"] and claimed == "not_enough_stock"
+    expect list.int_at("items.size") == 1 and list.int_at("items.0.waiting_cases") == 3
+    winner = pantries[if handed[0] == "ok" { 1 } else { 2 }]
+    expect listed(bank.warehouse, "/claims?waiting=true", "pantry_id") == [winner.id]
+  })
+}
+
+test "a handover can't spend the same share as a claim or another handover, on a different lot" {
+  is_claim = each(false, true)
+  with_server(() => {
+    bank = FoodBank()
+    (north, south) = (bank.add_pantry("North", share: 9000), bank.add_pantry("South", share: 3000))
+    lots = [bank.add_lot(5), bank.add_lot(5)]
+    ids = lots.map(lot => north.reserve(lot, 2))
+
+    outcomes = simulate(only: [], () => tasks.map_index(2, i => {
+      if is_claim and i == 1 { return outcome(claim_cases(south.manager, lots[i], 2)) }
+      outcome(hand_over(bank.coordinator, ids[i], south.id))
+    }))
+
+    expect outcomes.sorted() == ["ok", "over_share"] and south.remaining_grams() == 1000
+  })
+}
+
+test "a handover that races the lowering of its share is saved before it, or refused" {
+  with_server(() => {
+    bank = FoodBank()
+    (north, south) = (bank.add_pantry("North", share: 9000), bank.add_pantry("South", share: 9000))
+    id = north.reserve(bank.add_lot(5), 3)
+
+    (handed, used_once_lowered) = simulate(only: [], () => {
+      tasks.all(
+        () => outcome(hand_over(bank.coordinator, id, south.id)),
+        () => {
+          expect set_share(bank.coordinator, south.id, 2000).status() == 200
+          south.share().int_at("used_grams")
+        },
+      )
+    })
+
+    expect (handed == "ok" and used_once_lowered == 3000)
+      or (handed == "over_share" and used_once_lowered == 0)
+    expect south.share().int_at("used_grams") == used_once_lowered
+  })
+}
+
+test "a handover that waits behind a cancellation or a handover gets the share that it freed" {
+  is_swap = each(false, true)
+  with_server(() => {
+    bank = FoodBank()
+    (north, south) = (bank.add_pantry("North", share: 6000), bank.add_pantry("South", share: 3000))
+    lot = bank.add_lot(6)
+    (norths, souths) = (north.reserve(lot, 3), south.reserve(lot, 3))
+
+    outcomes = queue_for_lot(lot, place => {
+      if place == 1 {
+        return outcome(hand_over(bank.coordinator, norths, south.id))
+      }
+
+      if is_swap {
+        return outcome(hand_over(bank.coordinator, souths, north.id))
+      }
+
+      outcome(cancel(south.manager, souths))
+    })
+
+    expect outcomes == ["ok", "ok"] and south.remaining_grams() == 0
   })
 }
 

@@ -174,6 +174,42 @@ def share_is_spent_once(bank):
     assert collections.Counter(outcomes) == {"ok": 10, "over_share": 50}
 
 
+def reserve(pantry, lot, cases):
+    return ok(pantry.token, "POST", "/claims", {"lot_id": lot, "cases": cases})["id"]
+
+
+def handover(bank, claim_id, pantry, copy=0):
+    """Returns the request, to pass to `ok` or `outcome`."""
+    return bank.coordinator, "POST", f"/claims/{claim_id}/handover", {"pantry_id": pantry.id}, copy
+
+
+def handovers_and_claims_spend_a_share_once(bank, pantries):
+    receiver = bank.add_pantry("Receiver", 10_500)
+    lots = [bank.add_lot(100) for _ in range(7)]
+    claims = at_once(60, lambda i: reserve(pantries[i], lots[i % 7], 1))
+
+    def act(i):
+        if i % 3 == 0:
+            return claim(receiver, lots[i % 7], 1, i)
+        return outcome(*handover(bank, claims[i], receiver, i))
+
+    assert collections.Counter(at_once(60, act)) == {"ok": 10, "over_share": 50}
+
+
+def handed_cases_are_never_on_offer(bank, pantries):
+    """Two pantries pass claims to each other in both directions, while a third tries to take them."""
+    lots = [bank.add_lot(8) for _ in range(3)]
+    claims = [reserve(pantries[i % 2], lots[i % 3], 1) for i in range(24)]
+
+    def act(i):
+        for turn in range(i + 1, i + 6):
+            claims[i] = ok(*handover(bank, claims[i], pantries[turn % 2], i // 2))["id"]
+            assert claim(pantries[2], lots[i % 3], 1, turn) == "not_enough_stock"
+            assert sum(each["waiting_cases"] for each in bank.recipients(lots[i % 3])) == 8
+
+    at_once(len(claims), act)
+
+
 def recall_stops_a_rush(bank, pantries):
     lot = bank.add_lot(10_000)
     order = {"lot_id": lot, "cases": 2}
@@ -226,11 +262,15 @@ def largest_input_is_exact(bank):
     lot = bank.add_lot(10**6, 10**7, name)
     assert claim(pantry, lot, 10**6, 0) == "over_share"
     made = ok(pantry.token, "POST", "/claims", {"lot_id": lot, "cases": 10**5})
+    assert outcome(*handover(bank, made["id"], bank.add_pantry("Short", 10**12 - 1))) == "over_share"
+    for receiver in [bank.add_pantry("Vast", 10**12), pantry]:
+        made = ok(*handover(bank, made["id"], receiver))
+        assert made["grams"] == 10**12
     ok(bank.warehouse, "POST", f"/claims/{made['id']}/pickups", {"cases": 10**5})
     spoiled = {"cases": 9 * 10**5, "reason": name * 10}
     ok(bank.warehouse, "POST", f"/lots/{lot}/write-offs", spoiled)
     ok(bank.warehouse, "POST", f"/lots/{lot}/recall", {"reason": name * 10})
-    assert [each["collected_grams"] for each in bank.recipients(lot)] == [10**12]
+    assert [each["collected_grams"] for each in bank.recipients(lot)] == [10**12, 0]
     assert report(pantry.token, lot, pantry, 1, held_cases=10**6, note=name * 10)["note"] == name * 10
     assert ok(pantry.token, "GET", "/call-sheet")["pantries"][0]["cases_at_risk"] == 10**6
 
@@ -268,6 +308,8 @@ def main():
         each_reason_is_kept_once(bank)
         last_reports_stand(bank, pantries)
         share_is_spent_once(bank)
+        handovers_and_claims_spend_a_share_once(bank, pantries)
+        handed_cases_are_never_on_offer(bank, pantries)
         recall_stops_a_rush(bank, pantries)
         revoking_stops_a_rush(bank)
         largest_input_is_exact(bank)
