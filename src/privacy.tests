@@ -6,8 +6,8 @@ import keys
 import server/scenarios { anonymous }
 import server/two_worlds
 import ./scene {
-  FoodBank, cancel, claim_cases, fake_keys, pantry_body, pick_up, recall, report, set_share,
-  with_server,
+  FoodBank, cancel, claim_cases, fake_keys, hand_over, pantry_body, pick_up, recall, report,
+  set_share, with_server,
 }
 
 with scenarios
@@ -17,6 +17,8 @@ type Secret =
   | who_claimed
   | what_was_collected
   | which_was_canceled
+  | who_handed_over
+  | who_was_handed_to
   | share_size
   | contact
   | what_was_reported
@@ -29,7 +31,8 @@ fn expect_kept(secret: Secret) {
     ) else panic("there are three")
     lot = bank.add_lot(20)
     (first, second) = (north.reserve(lot, 2), north.reserve(lot, 2))
-    _ = pick_up(bank.warehouse, south.reserve(lot, 2), 1)
+    souths = south.reserve(lot, 2)
+    _ = pick_up(bank.warehouse, souths, 1)
     (shared_recall, other_recall) = (bank.add_lot(5), bank.add_lot(5))
     for id in [shared_recall, other_recall] { _ = recall(bank.warehouse, id) }
     _ = report(south.manager, shared_recall, south.id, told: 1, cases: [1, 0, 0, 0])
@@ -49,6 +52,18 @@ fn expect_kept(secret: Secret) {
         outsiders,
         () => cancel(north.manager, first),
         () => cancel(north.manager, second),
+      )
+      :who_handed_over => worlds.secretly_either(
+        owner,
+        outsiders,
+        () => hand_over(bank.coordinator, north.reserve(lot, 3), south.id),
+        () => hand_over(bank.coordinator, east.reserve(lot, 3), south.id),
+      )
+      :who_was_handed_to => worlds.secretly_either(
+        owner,
+        outsiders,
+        () => hand_over(bank.coordinator, souths, north.id),
+        () => hand_over(bank.coordinator, souths, east.id),
       )
       :share_size =>
         worlds.secretly(owner, outsiders, () => set_share(bank.coordinator, north.id, 5000))
@@ -93,6 +108,16 @@ test "a manager can't tell what another pantry has collected" {
 test "a manager can't tell which claim another pantry canceled" {
   set_time_limit(5m)
   expect_kept(:which_was_canceled)
+}
+
+test "a manager can't tell which pantry a claim was handed over from" {
+  set_time_limit(5m)
+  expect_kept(:who_handed_over)
+}
+
+test "a manager can't tell which pantry their claim was handed to" {
+  set_time_limit(5m)
+  expect_kept(:who_was_handed_to)
 }
 
 test "a manager can't tell another pantry's share" {

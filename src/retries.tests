@@ -1,12 +1,12 @@
-// A lot, claim, pickup, write-off or report that's sent again with its Idempotency-Key is recorded
-// once.
+// A lot, claim, handover, pickup, write-off or report that's sent again with its Idempotency-Key is
+// recorded once.
 import keys
 import tasks
 import server/scenarios { Reply, TestClient, kill, move_clock, start }
 import server/test_db
 import ./scene {
-  FoodBank, Pantry, admin, claim_cases, fake_keys, lot_body, pick_up, recall, report, with_server,
-  with_token, write_off,
+  FoodBank, Pantry, admin, claim_cases, fake_keys, hand_over, listed, lot_body, pick_up, recall,
+  report, with_server, with_token, write_off,
 }
 
 with scenarios
@@ -86,6 +86,34 @@ test "whatever fails, any other write that's sent again with its key is recorded
   with_room((bank, north) => {
     _ = simulate(() => write.send(bank, north))
     expect write.send(bank, north).status() == 201 and write.times_saved() == 1
+  })
+}
+
+test "whatever fails, a handover is saved whole or not at all, and its retry confirms it" {
+  with_room((bank, _) => {
+    south = bank.add_pantry("South", share: 90_000)
+    coordinator = bank.coordinator.with_header("idempotency-key", "k")
+
+    _ = simulate(() => hand_over(coordinator, 1, south.id))
+    expect listed(bank.warehouse, "/claims?waiting=true", "waiting_cases") == [20]
+    expect bank.cases_left(1) == 30
+
+    expect hand_over(coordinator, 1, south.id).status() == 201
+    expect listed(bank.warehouse, "/claims", "waiting_cases") == [20, 0]
+  })
+}
+
+test "a handover that's retried after a recall and a restart gets its first reply" {
+  with_room((bank, _) => {
+    south = bank.add_pantry("South", share: 90_000)
+    coordinator = bank.coordinator.with_header("idempotency-key", "k")
+    first = hand_over(coordinator, 1, south.id)
+    _ = recall(bank.warehouse, 1)
+    kill()
+    start([])
+
+    again = hand_over(coordinator, 1, south.id)
+    expect again.status() == 201 and again.body == first.body
   })
 }
 
