@@ -1,18 +1,19 @@
-// README.md's example, carried on through more recalls, a search, some write-offs and a follow-up.
+// README.md's example, carried on through more recalls, a search, some write-offs, a follow-up and
+// some handovers.
 import json
 import keys
 import tasks
 import server/scenarios { Reply, TestClient }
 import server/test_db
 import ./scene {
-  FoodBank, Pantry, admin, cancel, claim_cases, fake_keys, listed, outcome, pick_up, reasons_in,
-  recall, report, time_in, with_server, write_off,
+  FoodBank, Pantry, admin, amounts_in, cancel, claim_cases, fake_keys, hand_over, listed, outcome,
+  pantry_body, pick_up, reasons_in, recall, report, set_share, time_in, with_server, write_off,
 }
 
 with scenarios
 with Keys, keys.KeyChecks = fake_keys()
 
-test "four lots go from their arrival to their recall, and the last is followed up" {
+test "four lots go from their arrival to their recall and follow-up, and a fifth is handed over" {
   set_time_limit(2m)
   with_server(() => {
     bank = FoodBank()
@@ -38,6 +39,13 @@ test "four lots go from their arrival to their recall, and the last is followed 
     refuse_bad_reports(bank, north)
     report_during_a_third_reason(bank)
     reach_the_cap_on_reasons(bank)
+
+    (norths, handed) = hand_lot_five_to_eastside(bank, north)
+    easts = handed.int_at("id")
+    repeat_the_handover(bank, north, east, norths, handed)
+    refuse_bad_handovers(bank, east, norths, easts)
+    wests = hand_on_to_westside(bank, easts)
+    cancel_what_came_back(bank, north, hand_back_twice_at_once(bank, wests))
   })
 }
 
@@ -190,8 +198,9 @@ fn read_the_first_call_sheet(bank: FoodBank) {
 }
 
 fn share_out_and_recall_lot_four(bank: FoodBank, north: Pantry) -> Pantry {
-  (east, west) = (bank.add_pantry("Eastside", share: 100_000), bank.add_pantry("Westside"))
-  expect (east.id, west.id, bank.add_lot(30)) == (2, 3, 4)
+  east = bank.add_pantry("Eastside", share: 100_000)
+  west = bank.coordinator.post("/pantries", pantry_body("Westside"))  // It has no manager.
+  expect (east.id, west.int_at("id"), bank.add_lot(30)) == (2, 3, 4)
   _ = pick_up(bank.warehouse, north.reserve(4, 5), 2)
   _ = pick_up(bank.warehouse, east.reserve(4, 20), 20)
 
@@ -286,4 +295,87 @@ fn reach_the_cap_on_reasons(bank: FoodBank) {
   expect outcome(recall(bank.coordinator, 4, "One more")) == "too_many_reasons"
   listed_again = recall(bank.coordinator, 4, "Listeria")
   expect listed_again.status() == 200 and reasons_in(listed_again).size == 50
+}
+
+// Returns the name and amounts of each of lot 5's recipients.
+fn recipients(bank: FoodBank) -> List<Text> {
+  list = json.parse(bank.coordinator.get("/lots/5/recipients").body)
+  kinds = ["claimed", "collected", "waiting", "canceled"]
+  list.at("recipients").items().map(row => {
+    amounts = kinds.map(kind => row.at("{kind}_cases").int())
+    "{row.at("name").text()} {amounts}"
+  })
+}
+
+// Returns the id of Northside's claim, and the handover's reply.
+fn hand_lot_five_to_eastside(bank: FoodBank, north: Pantry) -> (Int, Reply) {
+  expect bank.add_lot(12, case_grams: 2000) == 5
+  id = north.reserve(5, 12)
+  _ = pick_up(bank.warehouse, id, 4)
+
+  handed = hand_over(bank.coordinator.with_header("idempotency-key", "k"), id, 2)
+  expect handed.status() == 201 and handed.int_at("id") != id
+  expect ints_in(handed, ["pantry_id", "lot_id", "grams"]) == [2, 5, 16_000]
+  expect amounts_in(handed) == [8, 0, 8, 0]
+  expect amounts_in(bank.coordinator.get("/claims/{id}")) == [12, 4, 0, 8]
+  expect north.share().int_at("used_grams") == 8000 and bank.cases_left(5) == 0
+  (id, handed)
+}
+
+fn repeat_the_handover(bank: FoodBank, north: Pantry, east: Pantry, norths: Int, first: Reply) {
+  again = hand_over(bank.coordinator.with_header("idempotency-key", "k"), norths, 2)
+  expect again.status() == 201 and again.body == first.body
+  expect listed(bank.coordinator, "/claims?lot_id=5").size == 2
+  expect outcome(hand_over(bank.coordinator, norths, 2)) == "nothing_waiting"
+  expect outcome(pick_up(bank.warehouse, norths, 1)) == "over_claim"
+
+  path = "/claims/{first.int_at("id")}"
+  expect east.manager.get(path).body == first.body and north.manager.get(path).status() == 404
+}
+
+fn refuse_bad_handovers(bank: FoodBank, east: Pantry, norths: Int, easts: Int) {
+  cora = bank.coordinator
+  expect outcome(hand_over(cora, easts, 2)) == "same_pantry"
+  expect outcome(hand_over(cora, norths, 1)) == "same_pantry"
+  expect hand_over(cora, easts, 99).status() == 404 and hand_over(cora, 9999, 1).status() == 404
+  for body in [`{}`, `{"pantry_id":1,"cases":8}`] {
+    expect cora.post("/claims/{easts}/handover", body).status() == 400
+  }
+
+  for client in [bank.warehouse, admin(), east.manager] {
+    expect hand_over(client, easts, 1).status() == 403
+  }
+
+  expect amounts_in(cora.get("/claims/{easts}")) == [8, 0, 8, 0]
+}
+
+// Returns the id of Westside's claim.
+fn hand_on_to_westside(bank: FoodBank, easts: Int) -> Int {
+  _ = set_share(bank.coordinator, 3, 50_000)
+  _ = pick_up(bank.warehouse, easts, 3)
+  handed = hand_over(bank.coordinator, easts, 3)
+  expect handed.status() == 201 and amounts_in(handed) == [5, 0, 5, 0]
+
+  _ = pick_up(bank.warehouse, handed.int_at("id"), 2)
+  expect recipients(bank)
+    == ["Northside [12, 4, 0, 8]", "Eastside [8, 3, 0, 5]", "Westside [5, 2, 3, 0]"]
+  handed.int_at("id")
+}
+
+// Returns the id of Northside's new claim.
+fn hand_back_twice_at_once(bank: FoodBank, wests: Int) -> Int {
+  replies = tasks.map_index(2, _ => hand_over(bank.coordinator, wests, 1))
+  expect replies.map(outcome).sorted() == ["nothing_waiting", "ok"]
+  handed = replies.first_where(reply => reply.end is :status(201)) else panic("one gets 201")
+  expect amounts_in(handed) == [3, 0, 3, 0]
+  expect listed(bank.coordinator, "/claims?lot_id=5").size == 4 and bank.cases_left(5) == 0
+  expect recipients(bank)
+    == ["Northside [15, 4, 3, 8]", "Eastside [8, 3, 0, 5]", "Westside [5, 2, 0, 3]"]
+  handed.int_at("id")
+}
+
+fn cancel_what_came_back(bank: FoodBank, north: Pantry, id: Int) {
+  canceled = cancel(north.manager, id)
+  expect canceled.status() == 200 and amounts_in(canceled) == [3, 0, 0, 3]
+  expect bank.cases_left(5) == 3
 }
