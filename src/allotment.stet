@@ -101,6 +101,29 @@ pub fn cancel_refusal(held: Held) -> Refusal? {
 
 // The cases become a claim of the receiving pantry's, so they have to fit its allowance.
 pub fn handover_refusal(held: Held, receiver_id: Int, allowance: Allowance) -> Refusal? {
+  claim (result is none)
+    == (receiver_id != held.pantry_id
+      and not held.is_recalled
+      and held.waiting_cases > 0
+      and allowance.used_grams + held.waiting_cases * held.case_grams <= allowance.weekly_grams)
+
+  claim (result is some(:same_pantry)) == (receiver_id == held.pantry_id)
+  claim if receiver_id != held.pantry_id and result is some(refusal) {
+    if held.is_recalled {
+      refusal == :recalled
+    } else if held.waiting_cases == 0 {
+      refusal == :nothing_to_hand_over
+    } else {
+      refusal == :over_share(allowance.remaining_grams())
+    }
+  }
+
+  // No pantry is handed food that it would have been refused, had the cases been on offer.
+  claim if result is none and Cases.of(held.waiting_cases) is some(cases) {
+    offer = Stock { case_grams: held.case_grams, cases_left: cases, is_recalled: held.is_recalled }
+    claim_refusal(offer, allowance, cases) is none
+  }
+
   if receiver_id == held.pantry_id { return :same_pantry }
   if held.is_recalled { return :recalled }
   if held.waiting_cases == 0 { return :nothing_to_hand_over }

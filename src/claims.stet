@@ -4,7 +4,7 @@ import error
 import json { Json }
 import sql { Row }
 import time { Date }
-import server/db { Page, Tx }
+import server/db { Db, Page, Tx }
 import server/http { Created }
 import server/row_ids { Id }
 import server/verbs { Verbs }
@@ -141,6 +141,44 @@ fn cancel_claim(user: User, edit tx: Tx, id: Int) -> Claim {
 data Handover is Json { pantry_id: Int }
 
 fn hand_over_claim(coordinator: Coordinator, edit tx: Tx, id: Int, to: Handover) -> Created<Claim> {
+  // What's saved is what was asked for, and a success means that it was saved.
+  claim before ledger.hand_over(_, _, claim_id, _, receiver_id, _) {
+    claim_id == id and receiver_id == to.pantry_id
+  }
+
+  claim if succeeds { ledger.hand_over returned _ }
+
+  // Nothing else is written, so a refusal changes nothing.
+  claim never uses Db.write except [ledger.hand_over]
+
+  // A handover that fits is never turned away, unless a read or a write fails.
+  claim if fails {
+    pantries.check_visible(id: to.pantry_id) failed
+      or weeks.current failed
+      or ledger.lock_share failed
+      or ledger.lock_claim failed
+      or ledger.used_grams failed
+      or ledger.hand_over failed
+      or show_claim failed
+      or any ledger.lock_claim(_, _, claim_id) returned held {
+        claim_id == id
+          and (held.pantry_id == to.pantry_id
+            or held.is_recalled
+            or held.waiting_cases == 0
+            or (last ledger.lock_share returned weekly_grams
+              and last ledger.used_grams returned used_grams
+              and used_grams + held.waiting_cases * held.case_grams > weekly_grams))
+      }
+  }
+
+  // Only the receiver's claims for this week are added up, and only under both locks.
+  claim before ledger.used_grams(_, _, pantry_id, summed_week) {
+    pantry_id == to.pantry_id
+      and ledger.lock_share(pantry_id: to.pantry_id) returned _
+      and ledger.lock_claim returned _
+      and any weeks.current(_) returned this_week { summed_week == this_week }
+  }
+
   user = coordinator.user
   pantries.check_visible(user, edit tx, to.pantry_id)
   week = weeks.current(edit tx)

@@ -6,7 +6,7 @@
 import error
 import sql { Row }
 import time { Date }
-import server/db { Tx }
+import server/db { Db, Tx }
 import server/row
 import ./access { Coordinator, Manager, Staff, User, Warehouse }
 import ./allotment { Held, Stock }
@@ -24,10 +24,12 @@ data LotAndPantry is Row { lot_id: Int, pantry_id: Int }
 
 // Locks the claim's lot. Another pantry's claim gets 404, and nothing is locked.
 pub fn lock_claim(edit tx: Tx, user: User, claim_id: Int) -> Held {
-  // Whether the lot is recalled is read under its lock.
+  // Whether the lot is recalled, and what a case weighs, are read under its lock.
   claim if succeeds {
     any lock_lot(_, locked_id) returned stock {
-      locked_id == result.lot_id and stock.is_recalled == result.is_recalled
+      locked_id == result.lot_id
+        and stock.is_recalled == result.is_recalled
+        and stock.case_grams == result.case_grams
     }
   }
 
@@ -35,6 +37,12 @@ pub fn lock_claim(edit tx: Tx, user: User, claim_id: Int) -> Held {
   claim before Tx.one<Size> { lock_lot returned _ }
   claim if succeeds {
     last Tx.one<Size> returned some(waiting) and waiting == result.waiting_cases
+  }
+
+  claim if succeeds {
+    last Tx.one<LotAndPantry> returned some(found)
+      and found.lot_id == result.lot_id
+      and found.pantry_id == result.pantry_id
   }
 
   claims = access.visible_claims(user)
@@ -138,6 +146,22 @@ pub fn hand_over(
   receiver_id: Int,
   week: Date,
 ) -> Int {
+  // The cases only wait for the receiver once they've stopped waiting for the old pantry.
+  claim before insert_claim(_, _, lot_id, pantry_id, new_week, cases) {
+    mark_canceled(claim_id: claim_id, held: held) returned _
+      and lot_id == held.lot_id
+      and pantry_id == receiver_id
+      and new_week == week
+      and cases == held.waiting_cases
+  }
+
+  // It makes those two writes once each, and no other.
+  claim if succeeds {
+    mark_canceled.calls.size == 1 and insert_claim.calls.size == 1
+  }
+
+  claim never uses Db.write except [mark_canceled, insert_claim]
+
   mark_canceled(edit tx, coordinator.user, claim_id, held)
   insert_claim(edit tx, coordinator.user, held.lot_id, receiver_id, week, held.waiting_cases)
 }

@@ -73,7 +73,9 @@ claim before ledger.add_claim(_, _, _, week, _) inside db.change {
 }
 
 // Locks are always taken in one order, so two claims can't wait for each other.
-claim before ledger.lock_share inside claims.make_claim { not ledger.lock_lot called }
+claim before ledger.lock_share inside claims.make_claim, claims.hand_over_claim {
+  not ledger.lock_lot called
+}
 
 // No route saves a pickup unless it has locked the claim's lot in the same transaction, and found
 // that it isn't recalled and that the claim has that many cases waiting.
@@ -88,6 +90,27 @@ claim before ledger.cancel(_, _, claim_id, canceled) inside db.change {
   any ledger.lock_claim(_, _, locked_id) returned held {
     locked_id == claim_id and not held.is_recalled and canceled == held
   }
+}
+
+// No route hands a claim over unless it has locked the claim's lot and the receiver's share, and
+// found that the lot isn't recalled and that the waiting cases fit that share this week.
+claim before ledger.hand_over(
+  _, coordinator, claim_id, handed, receiver_id, week,
+) inside db.change {
+  any ledger.lock_claim(_, _, locked_id) returned held { locked_id == claim_id and handed == held }
+    and not handed.is_recalled
+    and handed.waiting_cases > 0
+    and handed.pantry_id != receiver_id
+    and any weeks.current(_) returned this_week { week == this_week }
+    and any ledger.lock_share(_, _, holder_id) returned weekly_grams {
+      holder_id == receiver_id
+        and any ledger.used_grams(_, user, pantry_id, summed_week) returned used_grams {
+          user.account == coordinator.user.account
+            and pantry_id == receiver_id
+            and summed_week == week
+            and used_grams + handed.waiting_cases * handed.case_grams <= weekly_grams
+        }
+    }
 }
 
 // No route writes off cases unless it has locked their lot, and found that it isn't recalled and
@@ -125,6 +148,7 @@ spec fn reading_is_unspent() -> Bool {
     and not ledger.add_claim called
     and not ledger.add_pickup called
     and not ledger.cancel called
+    and not ledger.hand_over called
     and not ledger.add_write_off called
     and not ledger.recall called
     and not ledger.add_reason called
@@ -136,6 +160,7 @@ spec fn reading_is_unspent() -> Bool {
 claim before ledger.add_claim inside claims.make_claim { reading_is_unspent() }
 claim before ledger.add_pickup inside pickups.record_pickup { reading_is_unspent() }
 claim before ledger.cancel inside claims.cancel_claim { reading_is_unspent() }
+claim before ledger.hand_over inside claims.hand_over_claim { reading_is_unspent() }
 claim before ledger.add_write_off inside write_offs.record_write_off { reading_is_unspent() }
 claim before ledger.recall inside recalls.recall_lot { reading_is_unspent() }
 claim before ledger.add_reason inside recalls.recall_lot { reading_is_unspent() }
