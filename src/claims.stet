@@ -93,7 +93,7 @@ fn make_claim(manager: Manager, edit tx: Tx, new: NewClaim) -> Created<Claim> {
   // Only this pantry's claims for this week are added up, and only once its share is locked.
   claim before ledger.used_grams(_, _, pantry_id, summed_week) {
     pantry_id == manager.pantry_id
-      and ledger.lock_share returned _
+      and ledger.lock_share(pantry_id: manager.pantry_id) returned _
       and any weeks.current(_) returned this_week { summed_week == this_week }
   }
 
