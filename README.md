@@ -8,8 +8,11 @@ sheet until it's settled.
 - **A week** begins at midnight on Monday, in `TIME_ZONE`. Unused share isn't carried over.
 - **A claim** may be collected in several trips. Canceling it returns the uncollected cases to the
   lot, and their weight to the share of the week in which it was made.
+- **A handover** passes all of a claim's waiting cases to another pantry, without putting them on offer.
+  They become a new claim, which has to fit that pantry's share for this week. The old claim shows them
+  as canceled, and their weight returns to its share.
 - **A recall** returns the lot's weight to each pantry's share, even if it was collected. It stops
-  cancellations too, so the amounts on its list are final.
+  cancellations and handovers too, so the amounts on its list are final.
 - **Recalling a lot again** adds to its `recall_reasons`, which has each reason once, oldest first, and
   is `[]` until a recall. `recalled_at` and `recall_reason` stay those of the first recall. Once a lot has
   50, a new reason gets 409 `too_many_reasons`, and one that's listed still succeeds.
@@ -110,6 +113,7 @@ reaches only their own pantry and its claims and reports, and gets 404 for anoth
 | `GET /claims`, `GET /claims/:id` | all | `?pantry_id=`, `?lot_id=`, `?waiting=true` |
 | `POST /claims` | manager | `lot_id`, `cases` |
 | `POST /claims/:id/cancel` | all | |
+| `POST /claims/:id/handover` | coordinator | The receiving `pantry_id`. It answers with the new claim |
 | `GET /claims/:id/pickups` | all | |
 | `POST /claims/:id/pickups` | warehouse | `cases` |
 | `GET /healthz` | no token needed | |
@@ -120,11 +124,13 @@ reaches only their own pantry and its claims and reports, and gets 404 for anoth
   as ø, ł, đ and ß, don't match o, l, d and ss. Names are shown as they were recorded.
 - A refused claim, pickup, cancellation or write-off gets 409, with the `code` `recalled`,
   `not_enough_stock`, `over_share`, `over_claim` or `nothing_waiting`.
+- A handover gets 400 for a bad body, then 404 for an unknown claim or pantry, and then 409 with the
+  first that fits of `same_pantry`, `recalled`, `nothing_waiting` and `over_share`.
 - A refused report gets 409, with the first that fits of `not_recalled`, `unknown_reason` (it has heard
   more reasons than the lot has) and `over_lot` (its four counts exceed the lot's `cases`).
 - A malformed `?lots=` gets 400, then an unknown lot 404, and then an unrecalled one 409 `not_recalled`.
-- Send an `Idempotency-Key` header with a lot, a claim, a pickup, a write-off or a report, so that a
-  retry within a day can't record it twice.
+- Send an `Idempotency-Key` header with a lot, a claim, a handover, a pickup, a write-off or a report,
+  so that a retry within a day can't record it twice.
 
 ## How sure we are
 
@@ -133,15 +139,20 @@ reaches only their own pantry and its claims and reports, and gets 404 for anoth
   share left. A pickup is allowed exactly when the lot isn't recalled and that many cases are waiting.
   A write-off is allowed exactly when the lot isn't recalled and that many cases are left. Each
   refusal names the recall, or else the limit that was passed and what's left of it.
+- A handover is allowed exactly when it's to another pantry, the lot isn't recalled, and some cases are
+  waiting and fit that pantry's share left. Its 409s come in the order above. No pantry is handed cases
+  that it couldn't have claimed, had they been on offer.
 - A report is allowed exactly when the lot is recalled, and has that many reasons and cases. Its
   refusals come in the order above. No reason is added to a lot that has 50 or more.
-- No route saves a claim, a pickup, a cancellation, a write-off, a recall, a later reason or a report
-  unless it has called for the locks in the same transaction, and what it read allows it. One reading
-  allows only one of them.
-- Each of those six routes acts on the lot or claim that it was given, for the cases, reason or report
-  given. It succeeds only once it has, or if it's a recall whose reason the lot already lists. Given a
-  valid request from the right role, it refuses only what these rules don't allow, or a cancellation
-  that's recalled or has nothing waiting, unless a lookup or a write fails.
+- No route saves a claim, a pickup, a cancellation, a handover, a write-off, a recall, a later reason or
+  a report unless it has called for the locks in the same transaction, and what it read allows it. One
+  reading allows only one of them.
+- Each of those seven routes acts on the lot or claim that it was given, for the cases, pantry, reason
+  or report given. It succeeds only once it has, or if it's a recall whose reason the lot already lists.
+  Given a valid request from the right role, it refuses only what these rules don't allow, or a
+  cancellation that's recalled or has nothing waiting, unless a lookup or a write fails.
+- A handover calls for two writes and no others: to cancel the old claim's waiting cases, and then to
+  add a claim for as many on the same lot. One that these rules refuse calls for neither.
 - The rule for a status gives `settled` exactly when the report covers every reason, accounts for every
   collected case and holds none, and `untold` exactly when it has heard too few reasons.
 - Each unsettled recipient that the call sheet reads is on the sheet, with that lot. Finding the lots,
@@ -161,8 +172,9 @@ It's proved that no list is sent which fails that check. The request would get a
 **Checked by the database at every commit,** whichever route or program made the change:
 - Each case of a lot is exactly one of unclaimed, waiting, collected or written off, and pickups don't
   exceed their claim.
-- A new claim fits its week's share. That week begins on a Monday, and includes the claim's date, give
-  or take a day for the time zone. A program that backdates a claim can still spend an earlier week's.
+- A new claim, whether it's made or handed over, fits its week's share. That week begins on a Monday,
+  and includes the claim's date, give or take a day for the time zone. A program that backdates a claim
+  can still spend an earlier week's.
 - A recalled lot and its claims don't change, except that it can gain reasons. It gets no new claim,
   pickup or write-off.
 - A lot's product, source, case weight and number of cases never change.
@@ -173,6 +185,8 @@ It's proved that no list is sent which fails that check. The request would get a
 
 **Only tested:**
 - The SQL, including each pantry's amounts and contact on the recall list, and the lists' filters.
+- That a handover is saved whole or not at all, so that no other request finds its cases on offer or
+  waiting for both pantries, and that neither pantry's manager is told which the other is.
 - That a pantry's last report stands, and that a report changes no lot, claim, pickup or share.
 - Each `follow_up` and the `totals` on the recall list, and the call sheet's amounts, order and `lots`.
 - That a lot shows each of its reasons once and in order, and that a search ignores accents.
@@ -185,5 +199,5 @@ It's proved that no list is sent which fails that check. The request would get a
   pantry's share, contact, pickups or reports, or on whose a claim is. The cases left in a lot, and
   gaps in ids, do show that others have claimed or collected something.
 - That requests which overlap end as if one had come first. Each pair of claims, pickups,
-  cancellations, write-offs, share changes, recalls and reports is raced and compared with a plain
-  model, and a crowd uses two real copies of the server at once (test/rush.py).
+  cancellations, handovers, write-offs, share changes, recalls and reports is raced and compared with a
+  plain model, and a crowd uses two real copies of the server at once (test/rush.py).
