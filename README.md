@@ -136,34 +136,37 @@ reaches only their own pantry and its claims and reports, and gets 404 for anoth
 
 **Proved,** of the numbers that the server has read from the database:
 - A claim is allowed exactly when the lot isn't recalled, and it fits both the cases left and the
-  share left. A pickup is allowed exactly when the lot isn't recalled and that many cases are waiting.
-  A write-off is allowed exactly when the lot isn't recalled and that many cases are left. Each
-  refusal names the recall, or else the limit that was passed and what's left of it.
+  share left.
+- A pickup is allowed exactly when the lot isn't recalled and that many cases are waiting.
+- A write-off is allowed exactly when the lot isn't recalled and that many cases are left.
+- A cancellation is allowed if the lot isn't recalled and some cases are waiting, and never once it's
+  recalled. That the route refuses one with nothing waiting is only tested.
 - A handover is allowed exactly when it's to another pantry, the lot isn't recalled, and some cases are
-  waiting and fit that pantry's share left. Its 409s come in the order above. No pantry is handed cases
-  that it couldn't have claimed, had they been on offer.
-- A report is allowed exactly when the lot is recalled, and has that many reasons and cases. Its
-  refusals come in the order above. No reason is added to a lot that has 50 or more.
-- No route saves a claim, a pickup, a cancellation, a handover, a write-off, a recall, a later reason or
-  a report unless it has called for the locks in the same transaction, and what it read allows it. One
-  reading allows only one of them.
-- Each of those seven routes acts on the lot or claim that it was given, for the cases, pantry, reason
-  or report given. It succeeds only once it has, or if it's a recall whose reason the lot already lists.
-  Given a valid request from the right role, it refuses only what these rules don't allow, or a
-  cancellation that's recalled or has nothing waiting, unless a lookup or a write fails.
-- A handover calls for two writes and no others: to cancel the old claim's waiting cases, and then to
-  add a claim for as many on the same lot. One that these rules refuse calls for neither.
+  waiting and fit that pantry's share left. So no pantry is handed cases that it couldn't have claimed.
+- A handover cancels the old claim's waiting cases, then adds a claim for as many on the same lot, and
+  writes nothing else. One that these rules refuse writes nothing.
+- A recall is always allowed, except that a lot with 50 reasons or more gains no other.
+- A report is allowed exactly when the lot is recalled, and has that many reasons and cases.
+- Each of those seven requests saves only after it has locked the lot, and goes by what it read under
+  that lock. A claim or a handover first locks the share that it will use.
+- Each saves just what was asked for, once, before it answers with success. A recall whose reason is
+  already listed has nothing to save.
 - The rule for a status gives `settled` exactly when the report covers every reason, accounts for every
-  collected case and holds none, and `untold` exactly when it has heard too few reasons.
-- Each unsettled recipient that the call sheet reads is on the sheet, with that lot. Finding the lots,
+  collected case and holds none. It gives `untold` exactly when the pantry has heard too few reasons.
+- Each unsettled recipient that the call sheet finds is on the sheet, with that lot. Finding the lots,
   their recipients and the standing reports is only tested.
-- A caller passes as a manager, the warehouse, a coordinator, the admin or staff only if their
-  account has such a role, and a manager only for their account's pantry.
-- A caller's account is only read after a call to hold their token, and the two routes that end a
-  token first call for its lock.
+- A caller acts in a role only if their account has it, and a manager only as their account's pantry.
+  Which roles and rows each route allows is only tested.
+- A request holds its token before it reads its role, and replacing or revoking a token first takes
+  that token's lock. That an ended token then saves nothing is only tested.
 
-The proofs stop at the SQL. They know which functions were called, and not what a statement locks,
-reads or saves. Nor do they cover signing in, reading a request or writing a reply.
+These proofs have three limits:
+- **They stop at the SQL.** "Locks", "saves" and "writes" mean that the function for that job is called.
+  What its statement does isn't proved, and an allowed request still fails if a lookup or a write does.
+- **They don't cover signing in, reading a request or writing a reply.**
+- **They don't cover which 409 is sent.** The rules are proved to put their refusals in the order under
+  Routes, and a recall before a lack of cases or share. That a route then sends the right `code` is
+  only tested.
 
 **Checked by the server on every call:** the recall list has every pantry that a second query finds
 among the lot's claims and reports, and accounts for every case that's neither left nor written off.
@@ -188,7 +191,8 @@ It's proved that no list is sent which fails that check. The request would get a
 - That a handover is saved whole or not at all, so that no other request finds its cases on offer or
   waiting for both pantries, and that neither pantry's manager is told which the other is.
 - That a pantry's last report stands, and that a report changes no lot, claim, pickup or share.
-- Each `follow_up` and the `totals` on the recall list, and the call sheet's amounts, order and `lots`.
+- Each `follow_up` and the `totals` on the recall list, and the call sheet's amounts, contacts, order
+  and `lots`.
 - That a lot shows each of its reasons once and in order, and that a search ignores accents.
 - That a recall isn't dated before a claim or a pickup of its lot, so long as the database's clock
   isn't set back, and that each record is saved with the account that made it.
