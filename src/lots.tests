@@ -116,3 +116,12 @@ test "a search doesn't match a part of a Korean or a Japanese syllable" {
     for words in ["기", "ねき"] { expect found_by(bank, words).is_empty() }
   })
 }
+
+test "a search finds a lot despite a curly apostrophe, or a space at its end" {
+  (product, words) = each(("Trader Joe’s hummus", "joe's"), ("Peanut butter", "peanut butter "))
+  with_server(() => {
+    bank = FoodBank()
+    lot = bank.add_lot(1, product: product)
+    expect found_by(bank, words) == [lot]
+  })
+}
