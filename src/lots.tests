@@ -1,6 +1,8 @@
 import keys
+import random { Rng }
 import unicode
 import server/scenarios
+import server/test_db
 import ./scene { FoodBank, fake_keys, listed, lot_body, with_server }
 
 with scenarios
@@ -123,5 +125,106 @@ test "a search finds a lot despite a curly apostrophe, or a space at its end" {
     bank = FoodBank()
     lot = bank.add_lot(1, product: product)
     expect found_by(bank, words) == [lot]
+  })
+}
+
+// Each text has the characters that a search takes for one another.
+fn lookalikes() -> List<Text> {
+  spaces = List
+    .filled_by(0x10000, code => u32(code))
+    .filter_map(code => Char.of(code))
+    .filter(char => char.is_space())
+    .map(char => "{char}")
+  [spaces.join(""), "'‘’", "\"“”", "-\u{2010}\u{2011}\u{2012}\u{2013}\u{2014}\u{2015}", "σςΣ"]
+}
+
+test "each kind of space, quote, dash and sigma finds the others, in a product or a source" {
+  set_time_limit(2m)
+  (field, other_field) = each(("product", "source"), ("source", "product"))
+  with_server(() => {
+    bank = FoodBank()
+    for alike in lookalikes() {
+      names = alike.char_list().map(char => "a{char} b{char}c")
+      var newest_first = List<Int>()
+      for name in names {
+        body = json.object().put(field, name).put(other_field, "x").put("cases", 1)
+        lot = bank.warehouse.post("/lots", body.put("case_grams", 1).finish())
+        expect lot.text_at(field) == name
+        newest_first.insert(0, lot.int_at("id"))
+      }
+
+      for words in names { expect found_by(bank, words) == newest_first }
+    }
+  })
+}
+
+// README.md's rule for what a search compares, where `alike` is `lookalikes()`.
+fn plainly(text: Str, alike: [Text]) -> Text {
+  var plain = ""
+  for char in unicode.lower_simple(unicode.nfd(text)).chars {
+    if char is '\u{300}'..='\u{36f}' { continue }
+    usual = if char.is_space() {
+      ' '
+    } else {
+      alike.first_where(group => group.contains("{char}"))?.char_list().first() else char
+    }
+
+    if usual != ' ' or not plain.ends_with(" ") { plain.push_char(usual) }
+  }
+
+  plain
+}
+
+// Returns the lots that have the words exactly, but for case and accents.
+fn literal_matches(words: Str) -> List<Int> {
+  pattern = "%{db.escape_like(words)}%"
+  test_db.rows("select id from lot where without_accents(product) ilike without_accents({pattern})")
+    .map(row => row[0]?.to_int() else panic("a lot has an id"))
+}
+
+// The text isn't blank. It may have SQL's wildcards, and accents that belong to no letter.
+fn awkward_text(edit rng: Rng, most: Int) -> Text {
+  chars = "aAé\u{301}   \n\u{a0}\u{2003}'’\"”-–σςΣ%_\\".char_list()
+  loop {
+    var text = ""
+    for _ in 0..rng.between(1, most) { text.push_char(chars[rng.below(chars.size)]) }
+    if not unicode.trim(text).is_empty() { return text }
+  }
+}
+
+test "a search finds just the lots that the plain rule does, and every literal match" {
+  set_time_limit(2m)
+  var rng = random.new(each(1, 2, 3))
+  products = List.filled_by(60, _ => awkward_text(edit rng, most: 20))
+  searches = List.filled_by(150, _ => awkward_text(edit rng, most: 5))
+  alike = lookalikes()
+  with_server(() => {
+    bank = FoodBank()
+    for product in products {
+      body = json.object().put("product", product).put("source", product).put("cases", 1)
+      expect bank.warehouse.post("/lots", body.put("case_grams", 1).finish()).status() == 201
+    }
+
+    names = products.map(product => plainly(product, alike))
+    for words in searches {
+      found = found_by(bank, words)
+      wanted = plainly(words, alike)
+      expect literal_matches(words).all(id => found.has(id))
+      expect found == List
+        .filled_by(names.size, at => names.size - at)
+        .filter(id => names[id - 1].contains(wanted.trim()))
+    }
+  })
+}
+
+test "extra white space doesn't count toward a search's length, and isn't a search by itself" {
+  with_server(() => {
+    bank = FoodBank()
+    half = "a".repeat(99)
+    lot = bank.add_lot(1, product: "{half} {half}a")
+    expect found_by(bank, " {half}  {half}a\n") == [lot]
+    for words in [" ", "\u{a0}\n", "{half} {half}aa"] {
+      expect bank.warehouse.get("/lots?search={words.percent_encode()}").status() == 400
+    }
   })
 }
