@@ -36,6 +36,8 @@ None.
 18. **Cases that are handed over are never on offer in between, and never wait for both pantries.**
 19. **A refused handover changes nothing.**
 20. **A manager's replies never name the other pantry in a handover.**
+21. **A search finds every lot whose product or source has its words,** in any case and with any
+    accents. Ignoring more in a search never makes it miss a lot that it found before.
 
 ## Other rules
 - A manager's own claims are their pantry's, whichever of its managers made them.
@@ -54,6 +56,8 @@ None.
 - A handover's new claim has to fit the receiving pantry's share for this week, so one with no share
   can't be handed anything. The weight returns to the old pantry's share for the old claim's week.
 - Reasons for a recall that differ at all, even in case, spaces or accents, are both listed.
+- A search has up to 200 characters, not counting the white space that it ignores. White space is
+  what Unicode calls so, which leaves out the zero-width characters.
 - The recall list includes a pantry that canceled all that it claimed. Those that collected the most
   come first, and each has its contact as it is now.
 - The recall list is never sent in part. If it disagreed with the lot's claims or reports, the request

@@ -122,6 +122,11 @@ reaches only their own pantry and its claims and reports, and gets 404 for anoth
 - A search ignores case and accents, so `jalapeno` and `JALAPEÑO` find the same lots. That covers
   Latin letters that Unicode splits into a plain letter and marks, such as é, ñ and ệ. Others, such
   as ø, ł, đ and ß, don't match o, l, d and ss. Names are shown as they were recorded.
+- A search ignores white space at either end. In the search, the product and the source alike, any run
+  of white space, including no-break spaces, counts as one space. ‘ and ’ count as ', “ and ” as ", the
+  dashes from U+2010 to U+2015 as -, and ς as σ. That's the limit: other lookalikes, such as ´, ″ and
+  the minus sign −, match only themselves. Nothing else is skipped, so `joes` doesn't find "Joe's", and
+  `peanutbutter` doesn't find "Peanut butter".
 - A refused claim, pickup, cancellation or write-off gets 409, with the `code` `recalled`,
   `not_enough_stock`, `over_share`, `over_claim` or `nothing_waiting`.
 - A handover gets 400 for a bad body, then 404 for an unknown claim or pantry, and then 409 with the
@@ -193,7 +198,7 @@ It's proved that no list is sent which fails that check. The request would get a
 - That a pantry's last report stands, and that a report changes no lot, claim, pickup or share.
 - Each `follow_up` and the `totals` on the recall list, and the call sheet's amounts, contacts, order
   and `lots`.
-- That a lot shows each of its reasons once and in order, and that a search ignores accents.
+- That a lot shows each of its reasons once and in order, and which lots a search finds.
 - That a recall isn't dated before a claim or a pickup of its lot, so long as the database's clock
   isn't set back, and that each record is saved with the account that made it.
 - That a token finds its own account, and saves nothing once it has been replaced or revoked, even by

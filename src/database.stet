@@ -303,5 +303,21 @@ pub Migrations is db.Schema {
       "index_recalled_lots",
       "create index lot_recalled on lot (id) where recalled_at is not null",
     ),
+    // What a search compares. Spaces are joined last, since an accent may stand between two. Most
+    // names only need lowering, which is several times faster.
+    db.step(
+      "create_search_form",
+      """
+        create function search_form(words text) returns text
+        language sql immutable parallel safe
+        return case when words !~ '[^ -~]|  ' then lower(words)
+          else regexp_replace(
+            regexp_replace(
+              translate(lower(without_accents(words)), '‘’“”‐‑‒–—―ς', '''''\"\"------σ'),
+              '[\\t-\\r\\u0085\\u00a0\\u1680\\u2000-\\u200a\\u2028\\u2029\\u202f\\u205f\\u3000]',
+              ' ', 'g'),
+            '  +', ' ', 'g') end
+        """,
+    ).ignorable(),
   ]
 }

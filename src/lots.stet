@@ -2,6 +2,7 @@
 import error
 import json { Json }
 import sql { Row }
+import unicode
 import server/db { Page, Tx }
 import server/http { Created }
 import server/row
@@ -62,18 +63,20 @@ pub fn find_counts(edit tx: Tx, id: Int) -> LotCounts {
   error.found(tx.find<LotCounts>(counts(), id))
 }
 
-data Filter is http.Query { search: Name? = none, available: Bool = false }
+// It may be as long as a name, without the white space that a search ignores.
+type Search = Text
+  where 1 <= unicode.words(it).join(" ").char_count() <= 200, "must have 1 to 200 characters"
+
+data Filter is http.Query { search: Search? = none, available: Bool = false }
 
 fn list_lots(_: User, edit tx: Tx, filter: Filter, paging: Paging) -> Page<Lot> {
   var rows = lots_with_reasons()
   if filter.available { rows = rows.where("cases_left > 0 and recalled_at is null") }
   if filter.search is some(words) {
-    pattern = "%{db.escape_like(words)}%"
-
-    // In a subquery, the pattern loses its accents once, and not again for each lot.
+    // In a subquery, the words are put in form once, and not again for each lot.
     rows = rows.where("""
-      (without_accents(product) ilike (select without_accents({pattern}))
-        or without_accents(source) ilike (select without_accents({pattern})))
+      (strpos(search_form(product), (select trim(search_form({words})))) > 0
+        or strpos(search_form(source), (select trim(search_form({words})))) > 0)
       """)
   }
 
