@@ -129,3 +129,12 @@ test "a claim that's waiting for its lot isn't saved after its token has been re
     expect bank.cases_left(lot) == left_once_revoked
   })
 }
+
+test "asking to end a token for a day doesn't end it for good" {
+  method = each("POST", "DELETE")
+  with_server(() => {
+    wes = add_staff("wes", "warehouse")
+    expect admin().call(method, "/accounts/2/token", `{"days": 1}`).status() == 400
+    expect wes.get("/me").status() == 200
+  })
+}

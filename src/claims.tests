@@ -206,3 +206,14 @@ test "staff may cancel a claim, but not another pantry, and nobody after a recal
     expect outcome(cancel(north.manager, second)) == "recalled"
   })
 }
+
+test "asking to cancel one case doesn't cancel all ten" {
+  with_server(() => {
+    bank = FoodBank()
+    (north, lot) = (bank.add_pantry("North", share: 10_000), bank.add_lot(10))
+    id = north.reserve(lot, 10)
+
+    expect north.manager.post("/claims/{id}/cancel", `{"cases": 1}`).status() == 400
+    expect bank.cases_left(lot) == 0
+  })
+}
