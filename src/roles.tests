@@ -2,7 +2,7 @@
 import keys
 import sql
 import tasks
-import server/scenarios { TestClient, anonymous, wait }
+import server/scenarios { TestClient, anonymous, fill_in_path, served_routes, wait }
 import server/test_db
 import ./access { Role }
 import ./scene {
@@ -89,6 +89,39 @@ test "each role can do its own job, and no other" {
       } else {
         expect job.status_for(client) == 403
       }
+    }
+  })
+}
+
+test "the jobs include every route that writes" {
+  with_server(() => {
+    for (method, pattern) in served_routes().filter(route => route.0 != "GET") {
+      paths = fill_in_path(pattern, ["1", "2", "5"])
+      expect jobs().any(job => job.method == method and paths.has(job.path))
+    }
+  })
+}
+
+// Each of these asks for something that the job's route wouldn't do.
+fn Job.bad_bodies(self) -> List<Text> {
+  fields = if @body.is_empty() { `{` } else { "{@body.trim_suffix(`}`)}," }
+  [fields + `"only":1}`, fields + `"only":null}`, `[]`, `null`, `1`, `""`, `{}{}`, "junk", " "]
+}
+
+test "every write refuses a body that it wouldn't carry out, before it looks for any row" {
+  role = each(Role.all)
+  as_role(role, client => {
+    for job in jobs().filter(job => job.method != "GET" and job.roles.has(role)) {
+      rows_before = saved_rows() + test_db.rows("select account::text from account order by id")
+      to_nowhere = job.path.split('/').map(word => if word.to_int() is none { word } else { "99" })
+      for path in [copy job.path, to_nowhere.join("/")] {
+        for body in job.bad_bodies() { expect client.call(job.method, path, body).status() == 400 }
+      }
+
+      expect saved_rows() + test_db.rows("select account::text from account order by id")
+        == rows_before
+      body = if job.body.is_empty() { " \{ }\n" } else { job.body }
+      expect client.call(job.method, job.path, body).status() is 200 | 201 | 204
     }
   })
 }
