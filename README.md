@@ -96,7 +96,7 @@ reaches only their own pantry and its claims and reports, and gets 404 for anoth
 |-|-|-|
 | `GET /me` | all | |
 | `GET /accounts`, `POST /accounts` | admin | `name`, `role`, and a manager's `pantry_id` |
-| `POST /accounts/:id/token`, `DELETE /accounts/:id/token` | admin | Nothing. Either ends the last token |
+| `POST /accounts/:id/token`, `DELETE /accounts/:id/token` | admin | No body. Either ends the last token |
 | `GET /pantries`, `GET /pantries/:id` | all | |
 | `POST /pantries`, `PUT /pantries/:id` | coordinator | `name`, `contact_name`, `phone` |
 | `GET /pantries/:id/share` | all | Nothing. It shows what's used and left this week |
@@ -112,7 +112,7 @@ reaches only their own pantry and its claims and reports, and gets 404 for anoth
 | `GET /call-sheet` | all | `?lots=4,1` limits it to 1 to 100 recalled lots. It's never paged |
 | `GET /claims`, `GET /claims/:id` | all | `?pantry_id=`, `?lot_id=`, `?waiting=true` |
 | `POST /claims` | manager | `lot_id`, `cases` |
-| `POST /claims/:id/cancel` | all | |
+| `POST /claims/:id/cancel` | all | No body. It cancels all of the waiting cases |
 | `POST /claims/:id/handover` | coordinator | The receiving `pantry_id`. It answers with the new claim |
 | `GET /claims/:id/pickups` | all | |
 | `POST /claims/:id/pickups` | warehouse | `cases` |
@@ -127,6 +127,8 @@ reaches only their own pantry and its claims and reports, and gets 404 for anoth
   dashes from U+2010 to U+2015 as -, and ς as σ. That's the limit: other lookalikes, such as ´, ″ and
   the minus sign −, match only themselves. Nothing else is skipped, so `joes` doesn't find "Joe's", and
   `peanutbutter` doesn't find "Peanut butter".
+- A write that takes no body also takes `{}`. Any other body gets 400, before any 404 or 409, and
+  changes nothing.
 - A refused claim, pickup, cancellation or write-off gets 409, with the `code` `recalled`,
   `not_enough_stock`, `over_share`, `over_claim` or `nothing_waiting`.
 - A handover gets 400 for a bad body, then 404 for an unknown claim or pantry, and then 409 with the

@@ -7,7 +7,7 @@ import server/http { Created }
 import server/row
 import server/verbs { Verbs }
 import ./access { Account, Admin, Role, User }
-import ./fields { Name, Paging }
+import ./fields { Name, NoBody, Paging }
 
 pub fn add_routes(edit router: http.Router<access.Credential>) {
   router.query("GET /me", show_own_account)
@@ -41,7 +41,7 @@ fn add_account(admin: Admin, edit tx: Tx, new: NewAccount) -> Created<Account> {
 }
 
 // The account's last token stops working.
-fn replace_token(admin: Admin, edit tx: Tx, id: Int) -> http.Response {
+fn replace_token(admin: Admin, edit tx: Tx, _: NoBody, id: Int) -> http.Response {
   claim before Tx.must_change { access.lock_token(account_id: id) returned _ }
 
   token = auth.new_token()
@@ -51,7 +51,7 @@ fn replace_token(admin: Admin, edit tx: Tx, id: Int) -> http.Response {
 }
 
 // The account itself stays, since it's on the record of what its owner did.
-fn revoke_token(admin: Admin, edit tx: Tx, id: Int) {
+fn revoke_token(admin: Admin, edit tx: Tx, _: NoBody, id: Int) {
   claim before Tx.must_change { access.lock_token(account_id: id) returned _ }
 
   access.lock_token(edit tx, admin, id)

@@ -10,7 +10,7 @@ import server/row_ids { Id }
 import server/verbs { Verbs }
 import ./access { Claims, Coordinator, Manager, User }
 import ./allotment { Allowance }
-import ./fields { Cases, Paging }
+import ./fields { Cases, NoBody, Paging }
 import ./ledger
 import ./pantries
 import ./weeks
@@ -118,7 +118,7 @@ fn make_claim(manager: Manager, edit tx: Tx, new: NewClaim) -> Created<Claim> {
 }
 
 // Staff may cancel too, or a pantry that never came would hold its cases forever.
-fn cancel_claim(user: User, edit tx: Tx, id: Int) -> Claim {
+fn cancel_claim(user: User, edit tx: Tx, _: NoBody, id: Int) -> Claim {
   claim before ledger.cancel(_, _, claim_id, _) { claim_id == id }
   claim if succeeds { ledger.cancel returned _ }
 

@@ -1,5 +1,7 @@
 // What several routes read from a request.
+import json { Json }
 import unicode
+import server/http { Input }
 import server/owned
 
 pub type Name = Text
@@ -19,3 +21,18 @@ pub type ShareGrams = Int where 0 <= it <= 1_000_000_000_000
 
 // A list's `after` and `limit`, from the query string.
 pub type Paging = owned.Wanted<100>
+
+data EmptyObject is Json {}
+
+// A write that needs no body takes this, or it would ignore whatever a body asked for. It goes
+// before the path's id, so that its 400 comes before any 404.
+pub type NoBody {}
+
+pub NoBody is Input {
+  source = :body
+  fn read(request: http.Request, _name: Str) -> NoBody {
+    sent = request.any_sent()
+    if not sent.body().is_empty() { _ = sent.json_strict<EmptyObject>() }
+    NoBody {}
+  }
+}
