@@ -1,13 +1,15 @@
 // Several copies of the server start on one database, each with its own TIME_ZONE.
 import keys
 import net
+import sql
+import tasks
 import server/scenarios {
   HostProcess, TestClient, anonymous, becomes_true, day, move_clock, start_command,
 }
 import server/test_db
 import ./database
 import ./main
-import ./scene { FoodBank, claim_cases, fake_keys, outcome }
+import ./scene { FoodBank, admin, claim_cases, fake_keys, listed, outcome }
 
 with scenarios
 with Keys, keys.KeyChecks = fake_keys()
@@ -30,6 +32,17 @@ fn ServerCopy.serves(self) -> Bool {
   anonymous().with_port(@port).get("/healthz").end is :status(200)
 }
 
+fn ServerCopy.stop(self) {
+  @process.signal(:kill)
+  _ = @process.wait_for_exit(1s)
+}
+
+fn ServerCopy.is_refused_naming(self, names: [Str]) -> Bool {
+  not @serves()
+    and @process.exit_code() == 2
+    and names.all(name => @process.stderr().contains(name))
+}
+
 fn with_no_copy(scene: fn()) {
   test_db.run(main.main, database.Migrations.steps, autostart: false, scene)
 }
@@ -49,4 +62,59 @@ test "a copy on UTC doesn't let a pantry in Chicago spend next week's share on S
     move_clock(6h)
     expect north.remaining_grams() == 10_000
   })
+}
+
+// The last two are names for the same clock.
+const zones: [Str?] = [none, "UTC", "Pacific/Auckland", "America/Chicago", "US/Central"]
+
+test "a copy serves just if its zone has the first one's name, even once that has stopped" {
+  first_zone = each(zones)
+  kept = first_zone else "UTC"
+  with_no_copy(() => {
+    first = start_copy(9000, first_zone)
+    expect first.serves()
+    for is_stopped in [false, true] {
+      if is_stopped { first.stop() }
+      for zone in zones {
+        later = start_copy(9001, zone)
+        if (zone else "UTC") == kept {
+          expect later.serves()
+          later.stop()
+        } else {
+          expect later.is_refused_naming([kept, zone else "UTC"])
+        }
+      }
+    }
+  })
+}
+
+test "of copies that start at once, only those of one zone serve" {
+  names: [Str] = ["America/Chicago", "UTC", "America/Chicago"]
+  ports: [net.Port] = [9000, 9001, 9002]
+  with_no_copy(() => {
+    serving = simulate(only: [], () => {
+      copies = tasks.map_index(3, at => start_copy(ports[at], names[at]))
+      copies.map(started => started.serves())
+    })
+
+    expect serving == [true, false, true] or serving == [false, true, false]
+  })
+}
+
+test "a database from before zones were kept serves its data, and keeps the next copy's zone" {
+  old_lot: Sql = """
+    insert into lot (product, source, case_grams, cases, cases_left, recorded_by)
+    values ('Joe’s  beans', 'Hill Farm', 1000, 5, 5, 1)
+    """
+  test_db.run(
+    main.main,
+    database.Migrations.steps[..40],
+    autostart: false,
+    inserts: [old_lot],
+    () => {
+      expect start_copy(scenarios.port, "America/Chicago").serves()
+      expect listed(admin(), "/lots?search=joe's%20beans") == [1]
+      expect start_copy(9001, "UTC").is_refused_naming(["America/Chicago", "UTC"])
+    },
+  )
 }
