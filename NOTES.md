@@ -38,6 +38,7 @@ None.
 20. **A manager's replies never name the other pantry in a handover.**
 21. **A search finds every lot whose product or source has its words,** in any case and with any
     accents. Ignoring more in a search never makes it miss a lot that it found before.
+22. **Copies that start on one database agree on which week it is,** even if they start at once.
 
 ## Other rules
 - A manager's own claims are their pantry's, whichever of its managers made them.
@@ -78,6 +79,8 @@ None.
   so it outlasts a change of token, and a colleague who sends the same key makes a new record.
 - Replacing or revoking a token waits for that account's requests that have reached the database.
   One whose body is still arriving is refused.
+- A copy gives a database its zone before it listens, so it counts as the first even if its port then
+  turns out to be taken.
 - Pantries and accounts are never deleted. To retire a pantry, set its share to zero and revoke its
   managers' tokens. An account's role and pantry don't change, so add another account for that.
 - Two pantries can't have exactly the same name. A phone number may have any form that has a digit.

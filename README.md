@@ -29,12 +29,21 @@ NOTES.md has the open questions and the finer rules.
 
 That serves http://127.0.0.1:8080 on a development database, and needs Postgres 14 or later to be
 installed. In production, set `DATABASE_URL` to a UTF8 database and run the program itself. It
-creates its own tables, and several copies may share them if they have the same `TIME_ZONE` (UTC by
-default). `HOST` and `PORT` say where to listen, and `HOSTS` lists the names that it answers to.
+creates its own tables, and several copies may share them. `HOST` and `PORT` say where to listen, and
+`HOSTS` lists the names that it answers to.
 
-When you upgrade from a build that has no reports, stop each old copy. It would leave a pantry that
-has only reported off the recall list. It won't start again on the upgraded database. Every recipient
-of an earlier recall is then on the call sheet, until it's reported as settled.
+**A database keeps the `TIME_ZONE` of the first copy to start on it,** which is UTC if that's unset. A
+copy whose zone has another name, even for the same clock, serves nothing and exits with an error that
+names both. To change the zone on purpose, stop every copy, run this, and start them with the new one:
+
+    psql "$DATABASE_URL" -c "update time_zone set name = 'America/Denver'"
+
+Claims stay in the weeks in which they were made, so do that while it's the same week in both zones.
+
+**At an upgrade, stop each old copy by hand.** One that's left running goes on serving by its old rules,
+and in its own zone. It won't start again on the upgraded database. A database that keeps no zone yet
+takes that of the first new copy, so check its `TIME_ZONE`. If the old build had no reports, every
+recipient of an earlier recall is on the call sheet, until it's reported as settled.
 
 On an empty database, this takes one lot from its arrival to its recall:
 
@@ -205,6 +214,7 @@ It's proved that no list is sent which fails that check. The request would get a
   isn't set back, and that each record is saved with the account that made it.
 - That a token finds its own account, and saves nothing once it has been replaced or revoked, even by
   a request that had already begun.
+- That only copies with the database's zone serve, even if they start at once.
 - Which week it is, and that a retry is recorded once, even after a crash.
 - Which roles and rows each route allows, and that a manager's replies don't depend on another
   pantry's share, contact, pickups or reports, or on whose a claim is. The cases left in a lot, and

@@ -11,4 +11,5 @@ limits src/main.stet
   only src/ledger may use src/access.pickups_for_ledger, src/access.shares_to_lock
   only src/ledger may use src/access.later_reasons_for_ledger, src/access.write_offs_for_ledger
   only src/ledger may use src/access.reports_for_ledger
+  only src/weeks may use src/access.time_zone
   nobody may use db.unchecked

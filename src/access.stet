@@ -344,3 +344,13 @@ pub fn reports_for_ledger(user: User) -> sql.Writable<Reports, sql.Everyone> {
 }
 
 pub fn visible_reports(user: User) -> sql.Rows<Reports> { reports_for_ledger(user).read_only() }
+
+pub type TimeZone {}
+
+TimeZone is tables.Shared {
+  name = "time_zone"
+  fixed = ["name"]
+}
+
+// package.stet lets only weeks.stet call this.
+pub fn time_zone() -> sql.Writable<TimeZone, sql.Everyone> { TimeZone.rows() }

@@ -1,8 +1,8 @@
 import keys
-import server/scenarios { day, kill, move_clock, start }
+import server/scenarios { day, move_clock }
 import ./scene {
-  FoodBank, add_manager, cancel, claim_cases, fake_keys, listed, outcome, pick_up, recall,
-  set_share, with_server,
+  FoodBank, add_manager, cancel, claim_cases, fake_keys, listed, move_to_zone, outcome, pick_up,
+  recall, set_share, with_server,
 }
 
 with scenarios
@@ -58,8 +58,7 @@ test "claims are accepted as the week turns, in the zones furthest from UTC" {
   with_server(() => {
     bank = FoodBank()
     (north, lot) = (bank.add_pantry("North", share: 1000), bank.add_lot(20))
-    kill()
-    start(["TIME_ZONE={time_zone}"])
+    move_to_zone(time_zone)
 
     move_clock(day * 6 + 14h + 50m - 1h * hours_ahead)  // Ten minutes before midnight there.
     expect claim_cases(north.manager, lot, 1).text_at("week") == "2027-03-01"

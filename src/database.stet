@@ -179,8 +179,8 @@ pub Migrations is db.Schema {
       "claim",
       "(select recalled_at is null from lot where lot.id = new.lot_id)",
     ),
-    // A claim that's filed under another week would escape claim_fits_share. The database doesn't
-    // know TIME_ZONE, so this allows a day on either side.
+    // A claim that's filed under another week would escape claim_fits_share. This doesn't go by the
+    // time zone, so it allows a day on either side.
     db_rules.on_insert(
       "claim_is_in_its_week",
       "claim",
@@ -319,5 +319,14 @@ pub Migrations is db.Schema {
             '  +', ' ', 'g') end
         """,
     ).ignorable(),
+    // Its one row is added by the first copy to start. An older build would serve in any zone.
+    db.step(
+      "create_time_zone",
+      """
+        create table time_zone (
+          is_only boolean primary key default true check (is_only),
+          name text not null)
+        """,
+    ).block_rollback(),
   ]
 }

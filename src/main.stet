@@ -46,6 +46,7 @@ claim never uses Db.write except [
   pantries.update_pantry,
   shares.save_share,
   lots.record_lot,
+  weeks.agree_on_zone,
 ]
 
 // No route saves a claim unless, in the same transaction, it has locked the pantry's share and then
@@ -190,7 +191,8 @@ pub fn main() {
     fail config.invalid("ADMIN_TOKEN", "it's under 16 bytes, so it could be guessed")
   }
 
-  time_zone = tzdata.load(Env.get("TIME_ZONE") else "UTC")
+  zone_name = Env.get("TIME_ZONE") else "UTC"
+  time_zone = tzdata.load(zone_name)
     else fail config.invalid("TIME_ZONE", "it isn't a zone's name, such as America/Chicago")
 
   http_config = http.Config { max_body: 65_536 }
@@ -202,6 +204,7 @@ pub fn main() {
   // that ledger.stet takes, where serializable transactions would conflict and start over.
   var opened = db.open_from_settings(db.all_read_committed())
   opened.migrate<database.Migrations>()
+  with Db = opened { weeks.agree_on_zone(zone_name) }
 
   // Up to four cores serve requests. They share what's created above, and the database's
   // connections. Each has its own copy of anything that's created inside this call.

@@ -5,7 +5,7 @@ import keys { FakeKeys }
 import sql
 import tasks
 import server/db { Schema }
-import server/scenarios { Reply, TestClient, as_user, wait }
+import server/scenarios { Reply, TestClient, as_user, kill, start, wait }
 import server/test_db
 import ./database
 import ./main
@@ -18,6 +18,17 @@ pub fn fake_keys() -> FakeKeys {
 }
 
 pub fn with_server(scene: fn()) { test_db.run(main.main, database.Migrations.steps, scene) }
+
+// Changes the database's zone as README.md says to.
+pub fn move_to_zone(name: Str) {
+  kill()
+  statement: Sql = "update time_zone set name = {name}"
+  with db.Pool = db.new_pool(), db.Db = test_db.of_scene() {
+    _ = db.must_change(db.unchecked(statement))
+  }
+
+  start(["TIME_ZONE={name}"])
+}
 
 pub fn with_token(name: Str, token: Str) -> TestClient {
   as_user(name).with_header("authorization", "Bearer {token}")

@@ -1,6 +1,6 @@
 import keys
-import server/scenarios { day, kill, move_clock, start }
-import ./scene { FoodBank, claim_cases, fake_keys, outcome, set_share, with_server }
+import server/scenarios { day, move_clock }
+import ./scene { FoodBank, claim_cases, fake_keys, move_to_zone, outcome, set_share, with_server }
 
 with scenarios
 with Keys, keys.KeyChecks = fake_keys()
@@ -34,8 +34,7 @@ test "a share stands from week to week, and TIME_ZONE says when a week begins" {
     expect north.share().text_at("week") == "2027-03-08"
     expect north.share().int_at("weekly_grams") == 5000
 
-    kill()
-    start(["TIME_ZONE=America/Chicago"])
+    move_to_zone("America/Chicago")
     expect north.share().text_at("week") == "2027-03-01"
   })
 }
@@ -66,8 +65,7 @@ test "a claim doesn't count against an earlier week" {
     move_clock(day * 6 + 16h)  // It's Monday in UTC, and still Sunday in Chicago.
     _ = north.reserve(bank.add_lot(5), 2)
 
-    kill()
-    start(["TIME_ZONE=America/Chicago"])
+    move_to_zone("America/Chicago")
     expect north.remaining_grams() == 5000
     move_clock(6h)
     expect north.remaining_grams() == 3000
