@@ -5,8 +5,8 @@ import tasks
 import server/scenarios { Reply, TestClient, kill, move_clock, start }
 import server/test_db
 import ./scene {
-  FoodBank, Pantry, admin, claim_cases, fake_keys, hand_over, listed, lot_body, pick_up, recall,
-  report, with_server, with_token, write_off,
+  FoodBank, Pantry, admin, cancel, claim_cases, fake_keys, hand_over, listed, lot_body, outcome,
+  pick_up, recall, report, with_server, with_token, write_off,
 }
 
 with scenarios
@@ -145,4 +145,27 @@ test "a retry with the account's new token is recorded once" {
 fn with_new_token(client: TestClient) -> TestClient {
   id = client.get("/me").int_at("id")
   with_token("renewed", admin().post("/accounts/{id}/token", "").text_at("token"))
+}
+
+test "two copies of a claim that race the cancellation that makes room get one reply" {
+  with_server(() => {
+    bank = FoodBank()
+    (north, lot) = (bank.add_pantry("North", share: 3000), bank.add_lot(10))
+    id = north.reserve(lot, 3)
+    manager = north.manager.with_header("idempotency-key", "k")
+
+    (_, copies) = simulate(
+      only: [],
+      () => tasks.all(
+        () => cancel(north.manager, id),
+        () => tasks.map_index(2, _ => claim_cases(manager, lot, 3)),
+      ),
+    )
+
+    third = claim_cases(manager, lot, 3)
+    expect third.status() == 201
+    for reply in copies {
+      expect reply.body == third.body or outcome(reply) == "over_share"
+    }
+  })
 }
