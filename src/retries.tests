@@ -6,7 +6,7 @@ import server/scenarios { Reply, TestClient, kill, move_clock, start }
 import server/test_db
 import ./scene {
   FoodBank, Pantry, admin, cancel, claim_cases, fake_keys, hand_over, listed, lot_body, outcome,
-  pick_up, recall, report, with_server, with_token, write_off,
+  pantry_body, pick_up, recall, report, report_body, with_server, with_token, write_off,
 }
 
 with scenarios
@@ -75,7 +75,7 @@ test "whatever fails, a claim that's sent again with its key is made once" {
     (north, lot) = (bank.add_pantry("North", share: 9000), bank.add_lot(5))
     manager = north.manager.with_header("idempotency-key", "k")
 
-    _ = simulate(() => claim_cases(manager, lot, 2))
+    expect simulate(() => claim_cases(manager, lot, 2)).end is not :status(409)
     expect claim_cases(manager, lot, 2).status() == 201
     expect bank.cases_left(lot) == 3 and north.remaining_grams() == 7000
   })
@@ -84,7 +84,7 @@ test "whatever fails, a claim that's sent again with its key is made once" {
 test "whatever fails, any other write that's sent again with its key is recorded once" {
   write = each(Write.new_lot, :new_pickup, :new_write_off, :new_report)
   with_room((bank, north) => {
-    _ = simulate(() => write.send(bank, north))
+    expect simulate(() => write.send(bank, north)).end is not :status(409)
     expect write.send(bank, north).status() == 201 and write.times_saved() == 1
   })
 }
@@ -167,5 +167,81 @@ test "two copies of a claim that race the cancellation that makes room get one r
     for reply in copies {
       expect reply.body == third.body or outcome(reply) == "over_share"
     }
+  })
+}
+
+data Ask { client: TestClient, method: Text, path: Text, body: Text }
+
+fn Ask.new(client: TestClient, route: Str, body: Str = "") -> Ask {
+  (method, path) = route.cut(' ')
+  Ask { client, method, path: path else panic("a route has a path"), body }
+}
+
+fn Ask.send(self) -> Reply { @client.call(@method, @path, @body) }
+
+// Every write that takes a key and can be refused, which leaves out a new lot.
+type Refusable =
+  | new_claim
+  | handover
+  | write_off
+  | report
+  | pickup
+  | cancellation
+  | recall
+  | new_pantry
+  | rename
+  | share
+  | new_account
+
+// Returns the write, and another request without which it's refused. Pantries 1 and 2 have spent
+// their shares on claims 1 and 2, which took all of lot 1.
+fn Refusable.with_remedy(self, bank: FoodBank, north: Pantry) -> (Ask, Ask) {
+  (cora, wes) = (bank.coordinator, bank.warehouse)
+  make_room = Ask(north.manager, "POST /claims/1/cancel")
+  add_claim_3 = Ask(cora, "POST /claims/1/handover", `{"pantry_id":3}`)
+  add_pantry_4 = Ask(cora, "POST /pantries", pantry_body("West"))
+  free_name = Ask(cora, "PUT /pantries/1", pantry_body("Northside"))
+  recall_1 = Ask(cora, "POST /lots/1/recall", `{"reason":"Glass"}`)
+  match self {
+    :new_claim => (Ask(north.manager, "POST /claims", `{"lot_id":2,"cases":3}`), make_room)
+    :handover => (Ask(cora, "POST /claims/2/handover", `{"pantry_id":1}`), make_room)
+    :write_off => (Ask(wes, "POST /lots/1/write-offs", `{"cases":1,"reason":"Mold"}`), make_room)
+    :report => (Ask(wes, "POST /lots/1/reports", report_body(1, 1, [0, 0, 0, 0])), recall_1)
+    :pickup => (Ask(wes, "POST /claims/3/pickups", `{"cases":1}`), add_claim_3)
+    :cancellation => (Ask(wes, "POST /claims/3/cancel"), add_claim_3)
+    :recall => (
+      Ask(cora, "POST /lots/3/recall", `{"reason":"Glass"}`),
+      Ask(wes, "POST /lots", lot_body("Rice", 1, 1)),
+    )
+    :new_pantry => (Ask(cora, "POST /pantries", pantry_body("North")), free_name)
+    :rename => (Ask(cora, "PUT /pantries/2", pantry_body("North")), free_name)
+    :share => (Ask(cora, "PUT /pantries/4/share", `{"weekly_grams":1}`), add_pantry_4)
+    :new_account =>
+      (Ask(admin(), "POST /accounts", `{"name":"a","role":"manager","pantry_id":4}`), add_pantry_4)
+  }
+}
+
+test "copies of any write that race what allows it get its first reply, or the plain refusal" {
+  set_time_limit(5m)
+  kind = each(Refusable.all)
+  with_server(() => {
+    bank = FoodBank()
+    (north, south) = (bank.add_pantry("North", share: 3000), bank.add_pantry("South", share: 3000))
+    _ = bank.add_pantry("East", share: 3000)
+    (lot, _) = (bank.add_lot(6), bank.add_lot(6))
+    for pantry in [north, south] { _ = pantry.reserve(lot, 3) }
+
+    (write, remedy) = kind.with_remedy(bank, north)
+    refused = write.send()
+    expect refused.status() is 404 | 409
+    keyed = Ask { ..write, client: write.client.with_header("idempotency-key", "k") }
+    (remedied, copies) = simulate(
+      only: [],
+      () => tasks.all(() => remedy.send(), () => tasks.map_index(3, _ => keyed.send())),
+    )
+
+    last = keyed.send()
+    expect remedied.status() is 200 | 201 and last.status() is 200 | 201
+    for reply in copies { expect reply.body == last.body or reply.body == refused.body }
   })
 }
