@@ -39,6 +39,8 @@ None.
 21. **A search finds every lot whose product or source has its words,** in any case and with any
     accents. Ignoring more in a search never makes it miss a lot that it found before.
 22. **Copies that start on one database agree on which week it is,** even if they start at once.
+23. **A retry of a recorded request gets its first reply, and records nothing more,** even when its
+    copies arrive at once. A copy that's refused gets the refusal that it would have got alone.
 
 ## Other rules
 - A manager's own claims are their pantry's, whichever of its managers made them.
@@ -77,6 +79,8 @@ None.
   is malformed. Its limit of 100 counts different lots.
 - A retry gets its first reply, even if the lot has been recalled since. A key belongs to an account,
   so it outlasts a change of token, and a colleague who sends the same key makes a new record.
+- A request that was refused doesn't use up its key. A retry whose own token ends while it's arriving
+  isn't shown the first reply, and may get 409 `already_done`.
 - Replacing or revoking a token waits for that account's requests that have reached the database.
   One whose body is still arriving is refused.
 - A copy gives a database its zone before it listens, so it counts as the first even if its port then

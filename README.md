@@ -146,7 +146,8 @@ reaches only their own pantry and its claims and reports, and gets 404 for anoth
   more reasons than the lot has) and `over_lot` (its four counts exceed the lot's `cases`).
 - A malformed `?lots=` gets 400, then an unknown lot 404, and then an unrecalled one 409 `not_recalled`.
 - Send an `Idempotency-Key` header with a lot, a claim, a handover, a pickup, a write-off or a report,
-  so that a retry within a day can't record it twice.
+  so that a retry within a day gets the first reply, and can't record it twice. A retry must send exactly
+  the same body, byte for byte, or it gets 409 `key_reused`.
 
 ## How sure we are
 
@@ -215,7 +216,8 @@ It's proved that no list is sent which fails that check. The request would get a
 - That a token finds its own account, and saves nothing once it has been replaced or revoked, even by
   a request that had already begun.
 - That only copies with the database's zone serve, even if they start at once.
-- Which week it is, and that a retry is recorded once, even after a crash.
+- Which week it is, and that a retry is recorded once and gets its first reply, even after a crash or
+  in a race with its own copies.
 - Which roles and rows each route allows, and that a manager's replies don't depend on another
   pantry's share, contact, pickups or reports, or on whose a claim is. The cases left in a lot, and
   gaps in ids, do show that others have claimed or collected something.

@@ -13,3 +13,6 @@ limits src/main.stet
   only src/ledger may use src/access.reports_for_ledger
   only src/weeks may use src/access.time_zone
   nobody may use db.unchecked
+
+  // It can lose a retry's reply, so use src/changes.add.
+  nobody may use verbs.Verbs.change

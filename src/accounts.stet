@@ -8,15 +8,16 @@ import server/row
 import server/verbs { Verbs }
 import ./access { Account, Admin, Role, User }
 import ./fields { Name, NoBody, Paging }
+import ./changes
 
 pub fn add_routes(edit router: http.Router<access.Credential>) {
   router.query("GET /me", show_own_account)
   router.query("GET /accounts", list_accounts)
-  router.change("POST /accounts", add_account)
+  changes.add(edit router, "POST /accounts", add_account)
 
   // A token is never stored, so a retry can't be sent the same one. It gets a new one.
-  router.change("POST /accounts/:id/token", replace_token, key: :ignored)
-  router.change("DELETE /accounts/:id/token", revoke_token, key: :ignored)
+  changes.add(edit router, "POST /accounts/:id/token", replace_token, key: :ignored)
+  changes.add(edit router, "DELETE /accounts/:id/token", revoke_token, key: :ignored)
 }
 
 fn show_own_account(user: User, edit _tx: Tx) -> Account { user.account }

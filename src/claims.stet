@@ -14,13 +14,14 @@ import ./fields { Cases, NoBody, Paging }
 import ./ledger
 import ./pantries
 import ./weeks
+import ./changes
 
 pub fn add_routes(edit router: http.Router<access.Credential>) {
   router.query("GET /claims", list_claims)
   router.query("GET /claims/:id", show_claim)
-  router.change("POST /claims", make_claim)
-  router.change("POST /claims/:id/cancel", cancel_claim)
-  router.change("POST /claims/:id/handover", hand_over_claim)
+  changes.add(edit router, "POST /claims", make_claim)
+  changes.add(edit router, "POST /claims/:id/cancel", cancel_claim)
+  changes.add(edit router, "POST /claims/:id/handover", hand_over_claim)
 }
 
 // Each of a claim's cases has been collected, has been canceled, or is waiting at the warehouse.

@@ -11,11 +11,12 @@ import server/verbs { Verbs }
 import ./access { Lots, User, Warehouse }
 import ./fields { CaseGrams, Cases, Name, Paging }
 import ./follow_up { LotCounts }
+import ./changes
 
 pub fn add_routes(edit router: http.Router<access.Credential>) {
   router.query("GET /lots", list_lots)
   router.query("GET /lots/:id", show_lot)
-  router.change("POST /lots", record_lot)
+  changes.add(edit router, "POST /lots", record_lot)
 }
 
 pub data Lot is Json, Row {

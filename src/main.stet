@@ -13,6 +13,7 @@ import tzdata
 import server/config
 import server/db { Db }
 import server/http
+import server/kept_replies
 import ./access
 import ./accounts
 import ./call_sheet
@@ -178,6 +179,7 @@ fn add_routes(edit router: http.Router<access.Credential>) {
   write_offs.add_routes(edit router)
   reports.add_routes(edit router)
   call_sheet.add_routes(edit router)
+  kept_replies.delete_when_expired(edit router)
   router.health("/healthz", () => true)
 }
 

@@ -10,12 +10,13 @@ import server/row_ids { Id }
 import server/verbs { Verbs }
 import ./access { Coordinator, Pantries, User }
 import ./fields { Name, Paging }
+import ./changes
 
 pub fn add_routes(edit router: http.Router<access.Credential>) {
   router.query("GET /pantries", list_pantries)
   router.query("GET /pantries/:id", show_pantry)
-  router.change("POST /pantries", add_pantry)
-  router.change("PUT /pantries/:id", update_pantry)
+  changes.add(edit router, "POST /pantries", add_pantry)
+  changes.add(edit router, "PUT /pantries/:id", update_pantry)
 }
 
 data Pantry is Json, Row { id: Id<Pantries>, name: Text, contact_name: Text, phone: Text }

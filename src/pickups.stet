@@ -10,10 +10,11 @@ import ./access { User, Warehouse }
 import ./allotment
 import ./fields { Cases, Paging }
 import ./ledger
+import ./changes
 
 pub fn add_routes(edit router: http.Router<access.Credential>) {
   router.query("GET /claims/:id/pickups", list_pickups)
-  router.change("POST /claims/:id/pickups", record_pickup)
+  changes.add(edit router, "POST /claims/:id/pickups", record_pickup)
 }
 
 data Pickup is Json, Row { id: Int, claim_id: Int, cases: Int, collected_at: Moment }

@@ -12,9 +12,10 @@ import ./follow_up { FollowUp, Tally, Totals }
 import ./ledger
 import ./lots { Lot }
 import ./holdings
+import ./changes
 
 pub fn add_routes(edit router: http.Router<access.Credential>) {
-  router.change("POST /lots/:id/recall", recall_lot)
+  changes.add(edit router, "POST /lots/:id/recall", recall_lot)
   router.query("GET /lots/:id/recipients", list_recipients)
 }
 

@@ -15,10 +15,11 @@ import ./follow_up { Tally }
 import ./ledger
 import ./lots
 import ./pantries
+import ./changes
 
 pub fn add_routes(edit router: http.Router<access.Credential>) {
   router.query("GET /lots/:id/reports", list_reports)
-  router.change("POST /lots/:id/reports", record_report)
+  changes.add(edit router, "POST /lots/:id/reports", record_report)
 }
 
 data Report is Json, Row {

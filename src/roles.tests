@@ -126,6 +126,15 @@ test "every write refuses a body that it wouldn't carry out, before it looks for
   })
 }
 
+test "a write's 403 comes before its 413" {
+  with_server(() => {
+    bank = FoodBank()
+    too_long = " ".repeat(100_000)
+    expect bank.coordinator.post("/lots", too_long).status() == 403
+    expect bank.warehouse.post("/lots", too_long).status() == 413
+  })
+}
+
 // The query selects one account's id from each row.
 fn expect_accounts(query: Sql, clients: [TestClient]) {
   expect test_db.rows(query).map(row => row[0]?.to_int() else panic("the row has no account"))

@@ -11,10 +11,11 @@ import ./fields { ShareGrams }
 import ./ledger
 import ./pantries
 import ./weeks
+import ./changes
 
 pub fn add_routes(edit router: http.Router<access.Credential>) {
   router.query("GET /pantries/:id/share", show_share)
-  router.change("PUT /pantries/:id/share", save_share)
+  changes.add(edit router, "PUT /pantries/:id/share", save_share)
 }
 
 data ThisWeek is Json { week: Date, weekly_grams: Int, used_grams: Int, remaining_grams: Int }

@@ -11,10 +11,11 @@ import ./access { Staff, Warehouse, WriteOffs }
 import ./allotment
 import ./fields { Cases, Paging, Reason }
 import ./ledger
+import ./changes
 
 pub fn add_routes(edit router: http.Router<access.Credential>) {
   router.query("GET /lots/:id/write-offs", list_write_offs)
-  router.change("POST /lots/:id/write-offs", record_write_off)
+  changes.add(edit router, "POST /lots/:id/write-offs", record_write_off)
 }
 
 data WriteOff is Json, Row {
