@@ -125,7 +125,7 @@ reaches only their own pantry and its claims and reports, and gets 404 for anoth
 | `POST /claims/:id/handover` | coordinator | The receiving `pantry_id`. It answers with the new claim |
 | `GET /claims/:id/pickups` | all | |
 | `POST /claims/:id/pickups` | warehouse | `cases` |
-| `GET /healthz` | no token needed | |
+| `GET /healthz` | no token needed | Nothing. It answers `ok`, or 503 while the database is out of reach, and may lag by 15 s |
 
 - A list has up to 100 `items`. If it has a `next`, pass that as `?after=` to get more.
 - A search ignores case and accents, so `jalapeno` and `JALAPEÑO` find the same lots. That covers
@@ -215,6 +215,7 @@ It's proved that no list is sent which fails that check. The request would get a
   isn't set back, and that each record is saved with the account that made it.
 - That a token finds its own account, and saves nothing once it has been replaced or revoked, even by
   a request that had already begun.
+- That `/healthz` follows the database both ways, and passes during a rush of claims.
 - That only copies with the database's zone serve, even if they start at once.
 - Which week it is, and that a retry is recorded once and gets its first reply, even after a crash or
   in a race with its own copies.

@@ -82,3 +82,15 @@ test "the health check passes while a crowd's claims wait for one lot" {
     expect is_healthy and replies.all(reply => reply.end is :status(201))
   })
 }
+
+test "the health check passes 15 seconds after a failover, whether or not anything noticed it" {
+  set_time_limit(2m)
+  is_polled = each(true, false)
+  with_server(() => {
+    bank = FoodBank()
+    _ = rush(add_crowd(bank), bank.add_lot(1000))  // so that every connection is open
+    silence_connections("sql")
+    _ = tasks.all(() => wait(15s), () => if is_polled { _ = consistently(10s, () => health() > 0) })
+    expect consistently(5s, () => health() == 200)
+  })
+}

@@ -180,7 +180,7 @@ fn add_routes(edit router: http.Router<access.Credential>) {
   reports.add_routes(edit router)
   call_sheet.add_routes(edit router)
   kept_replies.delete_when_expired(edit router)
-  router.health("/healthz", () => true)
+  router.health("/healthz", database.answers)
 }
 
 // HOSTS lists the names that the server answers to, and DATABASE_URL names the database.
