@@ -4,7 +4,8 @@ import server/db
 import server/db_rules
 import server/idempotency_sql
 
-// The pool keeps two connections for reads outside a transaction, so this doesn't wait behind claims.
+// The pool keeps two connections for reads outside a transaction, so this doesn't wait behind
+// claims.
 pub fn answers() -> Bool {
   tasks.limit_waits(3s, () => db.one<Int>("select 1") is not none) catch _ { false }
 }

@@ -1,19 +1,20 @@
-// README.md's example, carried on through more recalls, a search, some write-offs, a follow-up and
-// some handovers.
+// README.md's example, carried on through more recalls, a search, some write-offs, a follow-up,
+// some handovers, more searches and some retries.
 import json
 import keys
 import tasks
 import server/scenarios { Reply, TestClient }
 import server/test_db
 import ./scene {
-  FoodBank, Pantry, admin, amounts_in, cancel, claim_cases, fake_keys, hand_over, listed, outcome,
-  pantry_body, pick_up, reasons_in, recall, report, set_share, time_in, with_server, write_off,
+  FoodBank, Pantry, admin, amounts_in, cancel, claim_cases, fake_keys, found_by, hand_over, listed,
+  outcome, pantry_body, pick_up, reasons_in, recall, report, set_share, time_in, with_server,
+  write_off,
 }
 
 with scenarios
 with Keys, keys.KeyChecks = fake_keys()
 
-test "four lots go from their arrival to their recall and follow-up, and a fifth is handed over" {
+test "four lots are recalled and followed up, a fifth is handed over, and five more are found" {
   set_time_limit(2m)
   with_server(() => {
     bank = FoodBank()
@@ -46,6 +47,13 @@ test "four lots go from their arrival to their recall and follow-up, and a fifth
     refuse_bad_handovers(bank, east, norths, easts)
     wests = hand_on_to_westside(bank, easts)
     cancel_what_came_back(bank, north, hand_back_twice_at_once(bank, wests))
+
+    find_lots_however_they_were_typed(bank)
+    find_either_apostrophe(bank)
+    refuse_to_cancel_part_of_a_claim(bank, north)
+    refuse_to_end_a_token_for_a_day(bank)
+    waiting = retry_a_claim_during_a_cancellation(bank, north)
+    retry_a_handover_during_a_cancellation(bank, north, east, waiting)
   })
 }
 
@@ -378,4 +386,95 @@ fn cancel_what_came_back(bank: FoodBank, north: Pantry, id: Int) {
   canceled = cancel(north.manager, id)
   expect canceled.status() == 200 and amounts_in(canceled) == [3, 0, 0, 3]
   expect bank.cases_left(5) == 3
+}
+
+fn find_lots_however_they_were_typed(bank: FoodBank) {
+  products = ["Trader Joe’s hummus", "Peanut  butter", "Ready–to–eat 12” pizza", "χυμός"]
+  expect products.map(product => bank.add_lot(10, product: product)) == [6, 7, 8, 9]
+
+  for (words, id) in [
+    ("joe's", 6),
+    ("peanut butter", 7),
+    (" peanut butter", 7),
+    ("peanut butter\n", 7),
+    ("peanut\u{a0}butter", 7),
+    (`ready-to-eat 12"`, 8),
+    ("ΧΥΜΟΣ", 9),
+  ] {
+    found = bank.warehouse.get("/lots?search={words.percent_encode()}")
+    expect ints_in(found, ["items.size", "items.0.id"]) == [1, id]
+    expect found.text_at("items.0.product") == products[id - 6]
+  }
+
+  expect found_by(bank, "jalapeno ") == [2]
+}
+
+fn find_either_apostrophe(bank: FoodBank) {
+  salsa = `{"product":"Trader Joe's salsa","source":"Bob’s Mill","cases":10,"case_grams":1000}`
+  expect bank.warehouse.post("/lots", salsa).int_at("id") == 10
+  expect found_by(bank, "JOE’S") == [10, 6] and found_by(bank, "bob's  mill") == [10]
+  for words in ["joes", "peanutbutter"] { expect found_by(bank, words).is_empty() }
+  expect bank.warehouse.get("/lots?search=%20%20").status() == 400
+}
+
+fn refuse_to_cancel_part_of_a_claim(bank: FoodBank, north: Pantry) {
+  id = north.reserve(6, 10)
+  for body in [`{"cases": 1}`, `[]`, "junk"] {
+    expect north.manager.post("/claims/{id}/cancel", body).status() == 400
+  }
+
+  expect amounts_in(north.manager.get("/claims/{id}")) == [10, 0, 10, 0] and bank.cases_left(6) == 0
+  expect north.manager.post("/claims/9999/cancel", `{"cases": 1}`).status() == 400
+  expect cancel(north.manager, 9999).status() == 404
+
+  canceled = north.manager.post("/claims/{id}/cancel", `{}`)
+  expect canceled.status() == 200 and amounts_in(canceled) == [10, 0, 0, 10]
+  expect outcome(cancel(north.manager, id)) == "nothing_waiting"
+}
+
+fn refuse_to_end_a_token_for_a_day(bank: FoodBank) {
+  for method in ["POST", "DELETE"] {
+    expect admin().call(method, "/accounts/3/token", `{"days": 1}`).status() == 400
+  }
+
+  expect bank.warehouse.get("/me").int_at("id") == 3
+}
+
+// Sends two copies of a request while the claim is canceled, and then a third. Returns the new
+// claim's id.
+fn retry_during_cancellation(north: Pantry, claim_id: Int, send: concurrent fn() -> Reply) -> Int {
+  (canceled, copies) =
+    tasks.all(() => cancel(north.manager, claim_id), () => tasks.map_index(2, _ => send()))
+  third = send()
+  expect canceled.status() == 200 and third.status() == 201
+  for reply in copies {
+    expect (reply.status() == 201 and reply.body == third.body) or outcome(reply) == "over_share"
+  }
+
+  third.int_at("id")
+}
+
+// Returns the id of Northside's waiting claim.
+fn retry_a_claim_during_a_cancellation(bank: FoodBank, north: Pantry) -> Int {
+  _ = set_share(bank.coordinator, north.id, 11_000)
+  first = north.reserve(7, 3)
+  expect north.remaining_grams() == 0
+
+  manager = north.manager.with_header("idempotency-key", "claim lot 7")
+  id = retry_during_cancellation(north, first, () => claim_cases(manager, 7, 3))
+  expect listed(north.manager, "/claims?lot_id=7&waiting=true") == [id] and bank.cases_left(7) == 7
+  id
+}
+
+fn retry_a_handover_during_a_cancellation(
+  bank: FoodBank,
+  north: Pantry,
+  east: Pantry,
+  norths: Int,
+) {
+  easts = east.reserve(8, 3)
+  coordinator = bank.coordinator.with_header("idempotency-key", "hand over lot 8")
+  id = retry_during_cancellation(north, norths, () => hand_over(coordinator, easts, north.id))
+  expect listed(bank.coordinator, "/claims?lot_id=8") == [id, easts] and bank.cases_left(7) == 10
+  expect north.share().int_at("used_grams") == 11_000
 }

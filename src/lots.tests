@@ -3,7 +3,7 @@ import random { Rng }
 import unicode
 import server/scenarios
 import server/test_db
-import ./scene { FoodBank, fake_keys, listed, lot_body, with_server }
+import ./scene { FoodBank, fake_keys, found_by, listed, lot_body, with_server }
 
 with scenarios
 with Keys, keys.KeyChecks = fake_keys()
@@ -56,10 +56,6 @@ test "lots are found by product or source, newest first" {
       expect bank.warehouse.get("/lots?search={search}").int_at("items.size") == found
     }
   })
-}
-
-fn found_by(bank: FoodBank, words: Str) -> List<Int> {
-  listed(bank.warehouse, "/lots?search={words.percent_encode()}")
 }
 
 test "a search finds a lot whether or not its accent was typed" {

@@ -177,6 +177,10 @@ pub fn listed(client: TestClient, path: Str, field: Str = "id") -> List<Int> {
   }
 }
 
+pub fn found_by(bank: FoodBank, words: Str) -> List<Int> {
+  listed(bank.warehouse, "/lots?search={words.percent_encode()}")
+}
+
 // Locks a lot while `act(0)` and then `act(1)` start, so that each has read all that it can before
 // either may change the lot. Few simulated orders get there.
 pub fn queue_for_lot(lot_id: Int, act: concurrent fn(Int) -> Text) -> List<Text> {
