@@ -4,8 +4,10 @@ import collections
 import http.client
 import json
 import os
+import random
 import subprocess
 import time
+import urllib.parse
 from concurrent.futures import ThreadPoolExecutor
 
 ADMIN = "the-admin-token-for-this-script"
@@ -14,10 +16,12 @@ PANTRIES = 120  # more than a page of any list
 Pantry = collections.namedtuple("Pantry", "id token")
 
 
-def call(token, method, path, body=None, copy=0):
+def call(token, method, path, body=None, copy=0, key=None):
     connection = http.client.HTTPConnection("127.0.0.1", PORTS[copy % 2], timeout=60)
     try:
         headers = {"authorization": f"Bearer {token}", "content-type": "application/json"}
+        if key:
+            headers["idempotency-key"] = key
         connection.request(method, path, json.dumps(body) if body else None, headers)
         response = connection.getresponse()
         return response.status, response.read()
@@ -210,6 +214,62 @@ def handed_cases_are_never_on_offer(bank, pantries):
     at_once(len(claims), act)
 
 
+def retries_keep_their_replies(bank, giver):
+    """Two copies of a claim or a handover race the cancellation that makes room for it."""
+    pantry = bank.add_pantry("Full", 3000)
+    lot = bank.add_lot(9)
+    waiting = reserve(pantry, lot, 3)
+    for turn in range(200):
+        if turn % 2:
+            write = handover(bank, reserve(giver, lot, 3), pantry)[:4]
+        else:
+            write = pantry.token, "POST", "/claims", {"lot_id": lot, "cases": 3}
+
+        def act(i):
+            time.sleep(random.uniform(0, 0.004))
+            if i == 2:
+                return ok(pantry.token, "POST", f"/claims/{waiting}/cancel")
+            return call(*write, i, f"turn {turn}")
+
+        copies = at_once(3, act)[:2]
+        third = call(*write, turn // 2, f"turn {turn}")
+        assert third[0] == 201, third
+        for reply in copies:
+            assert reply == third or (reply[0], json.loads(reply[1])["code"]) == (409, "over_share"), reply
+        waiting = json.loads(third[1])["id"]
+        assert ok(pantry.token, "GET", f"/lots/{lot}")["cases_left"] == 6
+
+
+def largest_reply_is_kept_for_a_retry(bank):
+    """It has 50 reasons, in which each character takes six bytes of JSON."""
+    path = f"/lots/{bank.add_lot(1)}/recall"
+    for i in range(50):
+        request = bank.warehouse, "POST", path, {"reason": f"{i:02}" + "\x01" * 1998}
+        first = call(*request, 0, f"reason {i}")
+    assert first[0] == 200 and call(*request, 1, "reason 49") == first
+
+
+def longest_search_finds_its_lot(bank):
+    lot = bank.add_lot(1, name="’\u00a0" * 99 + "ς’")
+    words = urllib.parse.quote(" " + "'\u3000\n" * 99 + "Σ‘ ")
+    assert [each["id"] for each in ok(bank.warehouse, "GET", f"/lots?search={words}")["items"]] == [lot]
+
+
+def health_passes_in_a_rush(bank, pantries):
+    lot = bank.add_lot(10**6, 1)
+    deadline = time.monotonic() + 4
+
+    def act(i):
+        while time.monotonic() < deadline:
+            if i < 40:
+                assert claim(pantries[i], lot, 1, 0) == "ok"
+            else:
+                assert call("", "GET", "/healthz") == (200, b"ok")
+                time.sleep(0.1)
+
+    at_once(41, act)
+
+
 def recall_stops_a_rush(bank, pantries):
     lot = bank.add_lot(10_000)
     order = {"lot_id": lot, "cases": 2}
@@ -310,6 +370,10 @@ def main():
         share_is_spent_once(bank)
         handovers_and_claims_spend_a_share_once(bank, pantries)
         handed_cases_are_never_on_offer(bank, pantries)
+        retries_keep_their_replies(bank, pantries[3])
+        largest_reply_is_kept_for_a_retry(bank)
+        longest_search_finds_its_lot(bank)
+        health_passes_in_a_rush(bank, pantries)
         recall_stops_a_rush(bank, pantries)
         revoking_stops_a_rush(bank)
         largest_input_is_exact(bank)
