@@ -36,11 +36,10 @@ None.
 18. **Cases that are handed over are never on offer in between, and never wait for both pantries.**
 19. **A refused handover changes nothing.**
 20. **A manager's replies never name the other pantry in a handover.**
-21. **A search finds every lot whose product or source has its words,** in any case and with any
-    accents. Ignoring more in a search never makes it miss a lot that it found before.
+21. **A search still finds every lot that it found before,** whatever more it comes to ignore.
 22. **Copies that start on one database agree on which week it is,** even if they start at once.
 23. **A retry of a recorded request gets its first reply, and records nothing more,** even when its
-    copies arrive at once. A copy that's refused gets the refusal that it would have got alone.
+    copies arrive at once.
 
 ## Other rules
 - A manager's own claims are their pantry's, whichever of its managers made them.
@@ -60,12 +59,14 @@ None.
   can't be handed anything. The weight returns to the old pantry's share for the old claim's week.
 - Reasons for a recall that differ at all, even in case, spaces or accents, are both listed.
 - A search has up to 200 characters, not counting the white space that it ignores. White space is
-  what Unicode calls so, which leaves out the zero-width characters.
+  what Unicode calls so, which leaves out the zero-width characters. Capitals outside ASCII match
+  by the database's locale, so that has to be a UTF-8 one, and not plain `C`.
 - The recall list includes a pantry that canceled all that it claimed. Those that collected the most
   come first, and each has its contact as it is now.
 - The recall list is never sent in part. If it disagreed with the lot's claims or reports, the request
   would fail.
 - A pantry that collected nothing, or canceled all that it claimed, is `untold` until it has a report.
+  A report of zeros that covers every reason then settles it, even if it has cases waiting.
 - The last report stands even if it has heard fewer reasons or counts fewer cases than an earlier one,
   so it can put a settled pantry back on the call sheet.
 - Only the standing report and the recorded pickups count, so that a later report can correct a
@@ -89,6 +90,7 @@ None.
   monitor 5 s or more.
 - Pantries and accounts are never deleted. To retire a pantry, set its share to zero and revoke its
   managers' tokens. An account's role and pantry don't change, so add another account for that.
-- Two pantries can't have exactly the same name. A phone number may have any form that has a digit.
+- Two pantries can't have exactly the same name. A phone number may have any form that has a digit
+  from 0 to 9. Only a pantry's current contact is kept.
 - Weights are whole grams. A lot has up to 1,000,000 cases of up to 10 tonnes each, and a share is up
   to a million tonnes. A name has up to 200 characters, and any reason up to 2,000.

@@ -13,6 +13,7 @@ sheet until it's settled.
   as canceled, and their weight returns to its share.
 - **A recall** returns the lot's weight to each pantry's share, even if it was collected. It stops
   cancellations and handovers too, so the amounts on its list are final.
+- **A recall may have to wait** behind a busy or frozen copy of the server. After a 503, send it again.
 - **Recalling a lot again** adds to its `recall_reasons`, which has each reason once, oldest first, and
   is `[]` until a recall. `recalled_at` and `recall_reason` stay those of the first recall. Once a lot has
   50, a new reason gets 409 `too_many_reasons`, and one that's listed still succeeds.
@@ -30,7 +31,8 @@ NOTES.md has the open questions and the finer rules.
 That serves http://127.0.0.1:8080 on a development database, and needs Postgres 14 or later to be
 installed. In production, set `DATABASE_URL` to a UTF8 database and run the program itself. It
 creates its own tables, and several copies may share them. `HOST` and `PORT` say where to listen, and
-`HOSTS` lists the names that it answers to.
+`HOSTS` lists the names that it answers to. `ADMIN_TOKEN` is taken exactly as set, even with a newline
+at its end.
 
 **A database keeps the `TIME_ZONE` of the first copy to start on it,** which is UTC if that's unset. A
 copy whose zone has another name, even for the same clock, serves nothing and exits with an error that
@@ -128,6 +130,8 @@ reaches only their own pantry and its claims and reports, and gets 404 for anoth
 | `GET /healthz` | no token needed | Nothing. It answers `ok`, or 503 while the database is out of reach, and may lag by 15 s |
 
 - A list has up to 100 `items`. If it has a `next`, pass that as `?after=` to get more.
+- `?waiting=true` leaves out the claims on recalled lots. `?waiting=false` and `?available=false` filter
+  nothing.
 - A search ignores case and accents, so `jalapeno` and `JALAPEÑO` find the same lots. That covers
   Latin letters that Unicode splits into a plain letter and marks, such as é, ñ and ệ. Others, such
   as ø, ł, đ and ß, don't match o, l, d and ss. Names are shown as they were recorded.
@@ -216,6 +220,7 @@ It's proved that no list is sent which fails that check. The request would get a
 - That a token finds its own account, and saves nothing once it has been replaced or revoked, even by
   a request that had already begun.
 - That `/healthz` follows the database both ways, and passes during a rush of claims.
+- That a write refuses a body that it wouldn't carry out.
 - That only copies with the database's zone serve, even if they start at once.
 - Which week it is, and that a retry is recorded once and gets its first reply, even after a crash or
   in a race with its own copies.
