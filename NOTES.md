@@ -86,8 +86,7 @@ None.
   One whose body is still arriving is refused.
 - A copy gives a database its zone before it listens, so it counts as the first even if its port then
   turns out to be taken.
-- `/healthz` takes the database to be out of reach if it doesn't answer a read within 3 s. So give a
-  monitor 5 s or more.
+- Each copy tries a read every 2 s. Its `/healthz` answers at once, with 503 if none has worked for 10 s.
 - Pantries and accounts are never deleted. To retire a pantry, set its share to zero and revoke its
   managers' tokens. An account's role and pantry don't change, so add another account for that.
 - Two pantries can't have exactly the same name. A phone number may have any form that has a digit

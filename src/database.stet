@@ -1,14 +1,7 @@
 // The tables, and the rules that the database itself keeps.
-import tasks
 import server/db
 import server/db_rules
 import server/idempotency_sql
-
-// The pool keeps two connections for reads outside a transaction, so this doesn't wait behind
-// claims.
-pub fn answers() -> Bool {
-  tasks.limit_waits(3s, () => db.one<Int>("select 1") is not none) catch _ { false }
-}
 
 pub type Migrations {}
 

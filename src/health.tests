@@ -71,12 +71,12 @@ test "the health check passes while a crowd's claims wait for one lot" {
     bank = FoodBank()
     (crowd, lot) = (add_crowd(bank), bank.add_lot(1000))
     (_, replies, is_healthy) = tasks.all(
-      () => hold_lot(lot, 8s),
+      () => hold_lot(lot, 16s),
       () => {
         wait(100ms)
         rush(crowd, lot)
       },
-      () => consistently(10s, () => health() == 200),
+      () => consistently(18s, () => health() == 200),
     )
 
     expect is_healthy and replies.all(reply => reply.end is :status(201))

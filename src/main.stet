@@ -20,6 +20,7 @@ import ./call_sheet
 import ./claims
 import ./database
 import ./follow_up
+import ./health
 import ./ledger
 import ./lots
 import ./pantries
@@ -179,8 +180,8 @@ fn add_routes(edit router: http.Router<access.Credential>) {
   write_offs.add_routes(edit router)
   reports.add_routes(edit router)
   call_sheet.add_routes(edit router)
+  health.add_routes(edit router)
   kept_replies.delete_when_expired(edit router)
-  router.health("/healthz", database.answers)
 }
 
 // HOSTS lists the names that the server answers to, and DATABASE_URL names the database.
@@ -210,16 +211,18 @@ pub fn main() {
 
   // Up to four cores serve requests. They share what's created above, and the database's
   // connections. Each has its own copy of anything that's created inside this call.
-  cores.each(config.core_count(port), _ => {
-    with Db = opened, settings.Given = settings.give(time_zone) {
-      http.serve(
-        host,
-        port,
-        http_config,
-        request => access.sign_in(request, admin_token),
-        http.json_errors,
-        add_routes,
-      )
-    }
-  })
+  with health.Pulse = health.LastAnswer.new() {
+    cores.each(config.core_count(port), _ => {
+      with Db = opened, settings.Given = settings.give(time_zone) {
+        http.serve(
+          host,
+          port,
+          http_config,
+          request => access.sign_in(request, admin_token),
+          http.json_errors,
+          add_routes,
+        )
+      }
+    })
+  }
 }

@@ -257,7 +257,7 @@ def longest_search_finds_its_lot(bank):
 
 def health_passes_in_a_rush(bank, pantries):
     lot = bank.add_lot(10**6, 1)
-    deadline = time.monotonic() + 4
+    deadline = time.monotonic() + 16  # longer than the check may lag
 
     def act(i):
         while time.monotonic() < deadline:
