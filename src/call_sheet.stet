@@ -79,7 +79,7 @@ fn choose_lots(edit tx: Tx, filter: Filter) -> List<Int> {
   ids = error.check_field("lots", parse_lot_ids(list), "must be 1 to 100 ids, with commas between")
   found = tx.all<LotCounts>("select * from {lots.counts()} as lot where id = any({ids})")
   if found.size < ids.size { fail error.not_found() }
-  if found.any(lot => lot.reasons == 0) { fail Refusal.not_recalled.error() }
+  if found.any(lot => not lot.is_recalled()) { fail Refusal.not_recalled.error() }
   ids
 }
 

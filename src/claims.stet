@@ -125,14 +125,14 @@ fn cancel_claim(user: User, edit tx: Tx, _: NoBody, id: Int) -> Claim {
 
   // Waiting cases can be given up until a recall, unless a read fails.
   claim if fails {
-    ledger.lock_claim failed
+    ledger.lock_lot_of_claim failed
       or show_claim failed
-      or any ledger.lock_claim(_, _, claim_id) returned held {
+      or any ledger.lock_lot_of_claim(_, _, claim_id) returned held {
         claim_id == id and (held.is_recalled or held.waiting_cases == 0)
       }
   }
 
-  held = ledger.lock_claim(edit tx, user, id)
+  held = ledger.lock_lot_of_claim(edit tx, user, id)
   if allotment.cancel_refusal(held) is some(refusal) { fail refusal.error() }
 
   ledger.cancel(edit tx, user, id, held)
@@ -157,11 +157,11 @@ fn hand_over_claim(coordinator: Coordinator, edit tx: Tx, id: Int, to: Handover)
     pantries.check_visible(id: to.pantry_id) failed
       or weeks.current failed
       or ledger.lock_share failed
-      or ledger.lock_claim failed
+      or ledger.lock_lot_of_claim failed
       or ledger.used_grams failed
       or ledger.hand_over failed
       or show_claim failed
-      or any ledger.lock_claim(_, _, claim_id) returned held {
+      or any ledger.lock_lot_of_claim(_, _, claim_id) returned held {
         claim_id == id
           and (held.pantry_id == to.pantry_id
             or held.is_recalled
@@ -176,7 +176,7 @@ fn hand_over_claim(coordinator: Coordinator, edit tx: Tx, id: Int, to: Handover)
   claim before ledger.used_grams(_, _, pantry_id, summed_week) {
     pantry_id == to.pantry_id
       and ledger.lock_share(pantry_id: to.pantry_id) returned _
-      and ledger.lock_claim returned _
+      and ledger.lock_lot_of_claim returned _
       and any weeks.current(_) returned this_week { summed_week == this_week }
   }
 
@@ -184,7 +184,7 @@ fn hand_over_claim(coordinator: Coordinator, edit tx: Tx, id: Int, to: Handover)
   pantries.check_visible(user, edit tx, to.pantry_id)
   week = weeks.current(edit tx)
   weekly_grams = ledger.lock_share(edit tx, user, to.pantry_id)
-  held = ledger.lock_claim(edit tx, user, id)
+  held = ledger.lock_lot_of_claim(edit tx, user, id)
 
   // This is added up last, since a cancellation may free some of the share during the wait.
   used_grams = ledger.used_grams(edit tx, user, to.pantry_id, week)

@@ -19,8 +19,11 @@ fn Tally.cases(self) -> Int {
   @held_cases + @destroyed_cases + @returned_cases + @given_out_cases
 }
 
-// What a report is measured against. A lot has no reasons until it's recalled.
+// What a report is measured against.
 pub data LotCounts is Row { id: Int, cases: Int, reasons: ReasonCount }
+
+// A recall gives a lot its first reason.
+pub fn LotCounts.is_recalled(self) -> Bool { @reasons > 0 }
 
 pub type Refusal = not_recalled | unknown_reason(reasons: Int) | over_lot(cases: Int)
 
@@ -46,7 +49,7 @@ pub fn report_refusal(lot: LotCounts, tally: Tally) -> Refusal? {
   claim (result is some(:not_recalled)) == (lot.reasons == 0)
   claim (result is some(:unknown_reason(_))) == (0 < lot.reasons < tally.reasons_told)
 
-  if lot.reasons == 0 { return :not_recalled }
+  if not lot.is_recalled() { return :not_recalled }
   if tally.reasons_told > lot.reasons { return :unknown_reason(lot.reasons) }
   if tally.cases() > lot.cases { return :over_lot(lot.cases) }
   none

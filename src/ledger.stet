@@ -22,8 +22,8 @@ pub fn lock_lot(edit tx: Tx, lot_id: Int) -> Stock {
 
 data LotAndPantry is Row { lot_id: Int, pantry_id: Int }
 
-// Locks the claim's lot. Another pantry's claim gets 404, and nothing is locked.
-pub fn lock_claim(edit tx: Tx, user: User, claim_id: Int) -> Held {
+// Returns what's held for the claim. Another pantry's claim gets 404, and nothing is locked.
+pub fn lock_lot_of_claim(edit tx: Tx, user: User, claim_id: Int) -> Held {
   // Whether the lot is recalled, and what a case weighs, are read under its lock.
   claim if succeeds {
     any lock_lot(_, locked_id) returned stock {

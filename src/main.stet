@@ -1,9 +1,14 @@
 // A food bank shares its donations with partner pantries, which claim cases against a weekly share
 // by weight. Any number of copies of this server can share the database.
 //
-// NOTES.md lists the rules that must always hold. allotment.stet decides what a pantry may have,
-// ledger.stet locks and saves, database.stet refuses any commit that breaks a rule, and access.stet
-// says who may do what.
+// NOTES.md lists the rules that must always hold. Each feature has a module with its routes, and
+// those share these:
+// - access.stet says who may do what.
+// - changes.stet runs each write as one transaction, and gives a retry its first reply.
+// - allotment.stet decides what a pantry may have.
+// - follow_up.stet decides which reports are taken, and when a pantry is settled.
+// - ledger.stet locks and saves.
+// - database.stet refuses any commit that breaks a rule.
 
 import cores
 import keys
@@ -83,14 +88,14 @@ claim before ledger.lock_share inside claims.make_claim, claims.hand_over_claim 
 // No route saves a pickup unless it has locked the claim's lot in the same transaction, and found
 // that it isn't recalled and that the claim has that many cases waiting.
 claim before ledger.add_pickup(_, _, claim_id, cases) inside db.change {
-  any ledger.lock_claim(_, _, locked_id) returned held {
+  any ledger.lock_lot_of_claim(_, _, locked_id) returned held {
     locked_id == claim_id and not held.is_recalled and cases <= held.waiting_cases
   }
 }
 
 // Only the cases that are still waiting go back on offer, to the lot that they came from.
 claim before ledger.cancel(_, _, claim_id, canceled) inside db.change {
-  any ledger.lock_claim(_, _, locked_id) returned held {
+  any ledger.lock_lot_of_claim(_, _, locked_id) returned held {
     locked_id == claim_id and not held.is_recalled and canceled == held
   }
 }
@@ -100,10 +105,12 @@ claim before ledger.cancel(_, _, claim_id, canceled) inside db.change {
 claim before ledger.hand_over(
   _, coordinator, claim_id, handed, receiver_id, week,
 ) inside db.change {
-  any ledger.lock_claim(_, _, locked_id) returned held { locked_id == claim_id and handed == held }
-    and not handed.is_recalled
+  not handed.is_recalled
     and handed.waiting_cases > 0
     and handed.pantry_id != receiver_id
+    and any ledger.lock_lot_of_claim(_, _, locked_id) returned held {
+      locked_id == claim_id and handed == held
+    }
     and any weeks.current(_) returned this_week { week == this_week }
     and any ledger.lock_share(_, _, holder_id) returned weekly_grams {
       holder_id == receiver_id
@@ -209,9 +216,10 @@ pub fn main() {
   opened.migrate<database.Migrations>()
   with Db = opened { weeks.agree_on_zone(zone_name) }
 
-  // Up to four cores serve requests. They share what's created above, and the database's
-  // connections. Each has its own copy of anything that's created inside this call.
-  with health.Pulse = health.LastAnswer.new() {
+  // The database has just answered, so the health check passes from the start.
+  with health.LastAnswer = health.TimeCell.new(Clock.monotonic()) {
+    // Up to four cores serve requests. They share what's created above, and the database's
+    // connections. Each has its own copy of anything that's created inside this call.
     cores.each(config.core_count(port), _ => {
       with Db = opened, settings.Given = settings.give(time_zone) {
         http.serve(

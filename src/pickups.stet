@@ -37,15 +37,15 @@ fn record_pickup(staff: Warehouse, edit tx: Tx, id: Int, new: NewPickup) -> Crea
 
   // A pickup that fits is never turned away, unless a read or a write fails.
   claim if fails {
-    ledger.lock_claim failed
+    ledger.lock_lot_of_claim failed
       or ledger.add_pickup failed
       or show_pickup failed
-      or any ledger.lock_claim(_, _, claim_id) returned held {
+      or any ledger.lock_lot_of_claim(_, _, claim_id) returned held {
         claim_id == id and (held.is_recalled or new.cases > held.waiting_cases)
       }
   }
 
-  held = ledger.lock_claim(edit tx, staff.user, id)
+  held = ledger.lock_lot_of_claim(edit tx, staff.user, id)
   if allotment.pickup_refusal(held, new.cases) is some(refusal) { fail refusal.error() }
 
   pickup_id = ledger.add_pickup(edit tx, staff, id, new.cases)

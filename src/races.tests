@@ -115,7 +115,7 @@ test "a recall isn't dated before a claim or a pickup that overtook it" {
   })
 }
 
-test "two people at the dock can't hand over the same cases" {
+test "two people at the dock can't both record a pickup of the same cases" {
   with_server(() => {
     bank = FoodBank()
     id = bank.add_pantry("North", share: 9000).reserve(bank.add_lot(5), 3)
