@@ -1,7 +1,6 @@
 // A coordinator passes a claim's waiting cases to another pantry.
 import keys
 import server/scenarios { day, move_clock }
-import server/test_db
 import ./scene {
   FoodBank, Pantry, amounts_in, cancel, fake_keys, hand_over, outcome, pick_up, recall, saved_rows,
   set_share, with_server, write_off,
@@ -39,20 +38,12 @@ test "a handover moves the waiting cases and their weight, and leaves the stock 
   })
 }
 
-fn rows_besides_claims() -> List<List<Text?>> {
-  test_db.rows("""
-    select share::text from share union select lot::text from lot
-    union select pickup::text from pickup union select write_off::text from write_off
-    order by 1
-    """)
-}
-
 test "a handover changes no share, lot, pickup or write-off" {
   with_claim((bank, _, south) => {
     _ = write_off(bank.warehouse, 1, 1)
-    rows_before = rows_besides_claims()
+    rows_before = saved_rows(except: [:claim])
     expect outcome(hand_over(bank.coordinator, 1, south.id)) == "ok"
-    expect rows_besides_claims() == rows_before
+    expect saved_rows(except: [:claim]) == rows_before
   })
 }
 

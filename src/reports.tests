@@ -1,9 +1,8 @@
 import keys
 import server/scenarios
-import server/test_db
 import ./scene {
   FoodBank, fake_keys, listed, outcome, pick_up, queue_for_lot, recall, report, report_body,
-  time_in, with_server, write_off,
+  saved_rows, time_in, with_server, write_off,
 }
 
 with scenarios
@@ -16,7 +15,7 @@ test "a report is shown as it was made, and changes no lot, claim, pickup or sha
     lot = bank.add_lot(20)
     _ = pick_up(bank.warehouse, north.reserve(lot, 5), 2)
     _ = recall(bank.warehouse, lot)
-    rows_before = other_rows()
+    rows_before = saved_rows(except: [:report])
 
     made = report(bank.warehouse, lot, north.id, told: 1, cases: [2, 3, 4, 5], note: "Took more")
     expect made.status() == 201
@@ -26,15 +25,8 @@ test "a report is shown as it was made, and changes no lot, claim, pickup or sha
         + made.json_at("reported_at")
         + "}"
     expect north.manager.get("/lots/{lot}/reports").json_at("items.0") == made.body
-    expect other_rows() == rows_before
+    expect saved_rows(except: [:report]) == rows_before
   })
-}
-
-fn other_rows() -> List<List<Text?>> {
-  test_db.rows("""
-    select lot::text from lot union select claim::text from claim
-    union select pickup::text from pickup union select share::text from share order by 1
-    """)
 }
 
 test "a report is refused for no recall, then for an unknown reason, then for too many cases" {

@@ -112,14 +112,13 @@ test "every write refuses a body that it wouldn't carry out, before it looks for
   role = each(Role.all)
   as_role(role, client => {
     for job in jobs().filter(job => job.method != "GET" and job.roles.has(role)) {
-      rows_before = saved_rows() + test_db.rows("select account::text from account order by id")
+      rows_before = saved_rows()
       to_nowhere = job.path.split('/').map(word => if word.to_int() is none { word } else { "99" })
       for path in [copy job.path, to_nowhere.join("/")] {
         for body in job.bad_bodies() { expect client.call(job.method, path, body).status() == 400 }
       }
 
-      expect saved_rows() + test_db.rows("select account::text from account order by id")
-        == rows_before
+      expect saved_rows() == rows_before
       body = if job.body.is_empty() { " \{ }\n" } else { job.body }
       expect client.call(job.method, job.path, body).status() is 200 | 201 | 204
     }
@@ -202,7 +201,7 @@ fn with_each_write_and_ending(scene: fn(TestClient, Job, Ending)) {
 test "no write is saved if its token ends while its body arrives" {
   set_time_limit(5m)
   with_each_write_and_ending((client, job, ending) => {
-    rows_before = saved_rows()
+    rows_before = saved_rows(except: [:account])
     with_body = Job { ..job, body: if job.body.is_empty() { `{}` } else { job.body } }
     (status, _) = tasks.all(
       () => with_body.status_for(client.with_slow_body(1s)),
@@ -212,14 +211,14 @@ test "no write is saved if its token ends while its body arrives" {
       },
     )
 
-    expect status == 401 and saved_rows() == rows_before
+    expect status == 401 and saved_rows(except: [:account]) == rows_before
   })
 }
 
 test "no write that's waiting for a lock is saved once its token has ended" {
   set_time_limit(5m)
   with_each_write_and_ending((client, job, ending) => {
-    rows_before = saved_rows()
+    rows_before = saved_rows(except: [:account])
     (_, status, rows_once_ended) = tasks.all(
       () => hold_locks("lock table pantry, share, lot in exclusive mode", 300ms),
       () => {
@@ -229,11 +228,11 @@ test "no write that's waiting for a lock is saved once its token has ended" {
       () => {
         wait(200ms)
         ending.send()
-        saved_rows()
+        saved_rows(except: [:account])
       },
     )
 
-    expect saved_rows() == rows_once_ended
+    expect saved_rows(except: [:account]) == rows_once_ended
     expect if rows_once_ended == rows_before { status == 401 } else { status is 200 | 201 }
   })
 }

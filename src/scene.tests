@@ -218,14 +218,23 @@ pub fn FoodBank.overtake_recall(
   (recalled, other)
 }
 
-pub fn saved_rows() -> List<List<Text?>> {
+pub type Table = account | pantry | share | lot | write_off | later_reason | claim | pickup | report
+
+// Returns a snapshot of every table's rows, to compare with a later one.
+pub fn saved_rows(except: [Table] = []) -> List<List<Text?>> {
   test_db.rows("""
-    select pantry::text from pantry union select share::text from share
-    union select lot::text from lot union select claim::text from claim
-    union select pickup::text from pickup union select write_off::text from write_off
-    union select later_reason::text from later_reason union select report::text from report
-    order by 1
+    select 'account', account::text from account
+    union select 'pantry', pantry::text from pantry
+    union select 'share', share::text from share
+    union select 'lot', lot::text from lot
+    union select 'write_off', write_off::text from write_off
+    union select 'later_reason', later_reason::text from later_reason
+    union select 'claim', claim::text from claim
+    union select 'pickup', pickup::text from pickup
+    union select 'report', report::text from report
+    order by 1, 2
     """)
+    .filter(row => not except.any(left_out => row[0] == left_out.name))
 }
 
 pub fn time_in(reply: Reply, path: Str) -> Moment { json.decode<Moment>(reply.json_at(path)) }
