@@ -72,10 +72,10 @@ pub fn FoodBank.add_pantry(self, name: Str, share: Int? = none) -> Pantry {
   Pantry { id, manager: add_manager("{name}'s manager", id) }
 }
 
-pub fn lot_body(product: Str, cases: Int, case_grams: Int) -> Text {
+pub fn lot_body(product: Str, cases: Int, case_grams: Int, source: Str = "Hill Farm") -> Text {
   json.object()
     .put("product", product)
-    .put("source", "Hill Farm")
+    .put("source", source)
     .put("cases", cases)
     .put("case_grams", case_grams)
     .finish()
