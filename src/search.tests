@@ -98,6 +98,58 @@ test "a search finds a lot despite a curly apostrophe, or a space at its end" {
   })
 }
 
+// Lot 1 is the first. Each is a product and its source.
+const shelf: [(Str, Str)] = [
+  ("Jalapeño peppers", "Cafe Verde"),
+  ("Trader Joe’s hummus", "Hill Farm"),
+  ("Peanut  butter", "Hill Farm"),
+  ("Ready–to–eat 12” pizza", "Hill Farm"),
+  ("χυμός", "Hill Farm"),
+  ("Trader Joe's salsa", "Bob’s Mill"),
+  ("Smørrebrød \u{2212}18", "Hill Farm"),
+]
+
+// Each search has to find just these lots of the shelf, and show their products as recorded.
+fn expect_found(searches: [(Str, List<Int>)]) {
+  with_server(() => {
+    bank = FoodBank()
+    for (product, source) in shelf { _ = record(bank, product, source) }
+    for (words, ids) in searches {
+      expect found_by(bank, words) == ids
+      found = bank.warehouse.get("/lots?search={words.percent_encode()}")
+      for at, id in ids {
+        expect found.text_at("items.{at}.product") == shelf[id - 1].0
+      }
+    }
+  })
+}
+
+test "a search ignores case, accents, extra white space, and kinds of quote, dash and sigma" {
+  expect_found([
+    ("jalapeno", [1]),
+    ("jalapeno ", [1]),
+    ("JALAPEÑO", [1]),
+    ("café", [1]),
+    ("joe's", [6, 2]),
+    ("JOE’S", [6, 2]),
+    ("peanut butter", [3]),
+    (" peanut butter", [3]),
+    ("peanut butter\n", [3]),
+    ("peanut\u{a0}butter", [3]),
+    (`ready-to-eat 12"`, [4]),
+    ("ΧΥΜΟΣ", [5]),
+    ("bob's  mill", [6]),
+  ])
+}
+
+test "a search doesn't skip an apostrophe or a space" {
+  expect_found([("joes", []), ("peanutbutter", [])])
+}
+
+test "a search doesn't take ø for o, or a minus sign for a hyphen" {
+  expect_found([("SMØRREBRØD", [7]), ("smorrebrod", []), ("\u{2212}18", [7]), ("-18", [])])
+}
+
 // Each text has the characters that a search takes for one another.
 fn lookalikes() -> List<Text> {
   spaces = List
@@ -181,7 +233,7 @@ test "extra white space doesn't count toward a search's length, and isn't a sear
     half = "a".repeat(99)
     lot = record(bank, "{half} {half}a")
     expect found_by(bank, " {half}  {half}a\n") == [lot]
-    for words in [" ", "\u{a0}\n", "{half} {half}aa"] {
+    for words in [" ", "  ", "\u{a0}\n", "{half} {half}aa"] {
       expect bank.warehouse.get("/lots?search={words.percent_encode()}").status() == 400
     }
   })
