@@ -150,6 +150,23 @@ test "each filter lists exactly the claims that it names, on every page" {
   })
 }
 
+test "?waiting=false lists the same claims as no filter does" {
+  with_server(() => {
+    bank = FoodBank()
+    north = bank.add_pantry("North", share: 9000)
+    (lot, unsafe_lot) = (bank.add_lot(9), bank.add_lot(9))
+    _ = pick_up(bank.warehouse, north.reserve(lot, 1), 1)
+    _ = cancel(north.manager, north.reserve(lot, 1))
+    _ = north.reserve(unsafe_lot, 1)
+    _ = recall(bank.warehouse, unsafe_lot)
+    waiting = north.reserve(lot, 1)
+
+    expect listed(bank.warehouse, "/claims?waiting=true") == [waiting]
+    expect listed(bank.warehouse, "/claims?waiting=false") == [4, 3, 2, 1]
+    expect bank.warehouse.get("/claims?waiting=false").body == bank.warehouse.get("/claims").body
+  })
+}
+
 test "a recalled claim says so, and is no longer listed as waiting" {
   with_server(() => {
     bank = FoodBank()

@@ -30,6 +30,29 @@ test "a pantry needs a name of its own, and a number to phone" {
   })
 }
 
+test "a refused change leaves a pantry as it was" {
+  with_server(() => {
+    bank = FoodBank()
+    (_, west) = (bank.add_pantry("Eastside"), bank.add_pantry("Westside"))
+    path = "/pantries/{west.id}"
+    earlier = bank.coordinator.get(path)
+    expect earlier.body
+      == `{"id":2,"name":"Westside","contact_name":"Westside's cook","phone":"555-0100"}`
+
+    for (name, phone, status) in [
+      ("Westside", "５５５-０１００", 400),
+      ("w".repeat(201), "555-0100", 400),
+      ("Eastside", "555-0100", 409),
+    ] {
+      body =
+        json.object().put("name", name).put("contact_name", "Westside's cook").put("phone", phone)
+      expect bank.coordinator.put(path, body.finish()).status() == status
+    }
+
+    expect bank.coordinator.get(path).body == earlier.body
+  })
+}
+
 test "staff see every pantry, and a manager only their own" {
   with_server(() => {
     bank = FoodBank()

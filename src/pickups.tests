@@ -36,6 +36,8 @@ test "a claim lists its own pickups, and no other's" {
     for client in [north.manager, bank.warehouse] {
       expect listed(client, "/claims/2/pickups?limit=1") == [2, 5]
     }
+
+    expect bank.coordinator.get("/claims/9999/pickups").status() == 404
   })
 }
 

@@ -4,8 +4,9 @@ import tasks
 import server/scenarios { Reply, TestClient, kill, move_clock, start }
 import server/test_db
 import ./scene {
-  FoodBank, Pantry, admin, cancel, claim_cases, fake_keys, hand_over, listed, lot_body, outcome,
-  pantry_body, pick_up, recall, report, saved_rows, set_share, with_server, with_token, write_off,
+  FoodBank, Pantry, add_manager, admin, cancel, claim_cases, fake_keys, hand_over, listed, lot_body,
+  outcome, pantry_body, pick_up, recall, report, saved_rows, set_share, with_server, with_token,
+  write_off,
 }
 
 with scenarios
@@ -192,6 +193,28 @@ test "a retry with the account's new token is recorded once" {
       first,
     )
     expect write.times_saved() == 1
+  })
+}
+
+test "a key is for one body, byte for byte, and belongs to one account" {
+  with_server(() => {
+    bank = FoodBank()
+    (east, lot) = (bank.add_pantry("Eastside", share: 9000), bank.add_lot(10))
+    manager = with_key(east.manager, "k")
+    body = `{"lot_id":1,"cases":2}`
+    first = manager.post("/claims", body)
+    expect first.status() == 201
+
+    for other_body in [`{"cases":2,"lot_id":1}`, `{"lot_id":1,"cases":3}`] {
+      expect outcome(manager.post("/claims", other_body)) == "key_reused"
+    }
+
+    again = manager.post("/claims", body)
+    expect again.status() == 201 and again.body == first.body
+
+    colleagues = with_key(add_manager("deputy", east.id), "k").post("/claims", body)
+    expect colleagues.status() == 201 and colleagues.int_at("id") != first.int_at("id")
+    expect bank.cases_left(lot) == 6
   })
 }
 

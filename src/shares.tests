@@ -22,6 +22,7 @@ test "only a coordinator sets a share, and other pantries don't see it" {
     expect south.manager.get("/pantries/{north.id}/share").status() == 404
     expect set_share(bank.coordinator, north.id, -1).status() == 400
     expect set_share(bank.coordinator, 99, 5000).status() == 404
+    expect bank.coordinator.get("/pantries/99/share").status() == 404
   })
 }
 
