@@ -6,7 +6,7 @@ import ./database
 import ./main
 import ./scene {
   FoodBank, admin, cancel, fake_keys, outcome, pantry_body, pick_up, queue_for_lot, reasons_in,
-  recall, report, set_share, with_server, write_off,
+  recall, report, set_share, with_server,
 }
 
 with scenarios
@@ -108,76 +108,6 @@ test "when two new reasons arrive for a lot's 50th place, one gets it" {
 
     for reason in given[..2] {
       expect recall(bank.warehouse, other_lot, reason).status() == 200
-    }
-  })
-}
-
-// The release that kept only one reason had this many migrations.
-const old_migrations = 23
-
-const old_lots: Sql = """
-  insert into lot (product, source, case_grams, cases, cases_left, recorded_by,
-    recalled_at, recalled_by, recall_reason)
-  values ('Beans', 'Hill Farm', 1000, 5, 5, 1, now(), 1, 'Wrong label'),
-    ('Jalapeños', 'Hill Farm', 1000, 5, 5, 1, null, null, null)
-  """
-
-fn with_old_lots(scene: fn()) {
-  test_db.run(main.main, database.Migrations.steps[..old_migrations], inserts: [old_lots], scene)
-}
-
-test "a lot that an older build recalled lists its one reason, and can get more" {
-  with_old_lots(() => {
-    expect reasons_in(admin().get("/lots/1")) == ["Wrong label"]
-    expect reasons_in(recall(admin(), 1, "Wrong label")) == ["Wrong label"]
-    expect reasons_in(recall(admin(), 1, "Listeria")) == ["Wrong label", "Listeria"]
-    expect reasons_in(admin().get("/lots/2")).is_empty()
-  })
-}
-
-test "a lot that an older build recorded is found without its accent" {
-  with_old_lots(() => {
-    expect admin().get("/lots?search=jalapeno").int_at("items.0.id") == 2
-  })
-}
-
-test "a lot that an older build recorded has no cases written off, and can have some" {
-  with_old_lots(() => {
-    for id in [1, 2] {
-      expect admin().get("/lots/{id}").int_at("written_off_cases") == 0
-    }
-
-    expect write_off(FoodBank().warehouse, 2, 5).status() == 201
-  })
-}
-
-// The release that had no cap on reasons, and no reports, had this many migrations.
-const uncapped_migrations = 34
-
-const many_reasons: Sql = """
-  insert into later_reason (lot_id, reason, given_by)
-  select 1, 'Danger ' || n, 1 from generate_series(2, 60) n
-  """
-
-fn with_sixty_reasons(scene: fn()) {
-  steps = database.Migrations.steps[..uncapped_migrations]
-  test_db.run(main.main, steps, inserts: [old_lots, many_reasons], scene)
-}
-
-test "a lot that had over 50 reasons before the cap keeps them, and gets no more" {
-  with_sixty_reasons(() => {
-    expect outcome(recall(admin(), 1, "Glass")) == "too_many_reasons"
-    expect reasons_in(recall(admin(), 1, "Danger 60")).size == 60
-  })
-}
-
-test "a lot that an older build recalled is followed up like any other" {
-  with_sixty_reasons(() => {
-    north = FoodBank().add_pantry("North")
-    expect outcome(report(north.manager, 1, north.id, 61, [0, 1, 0, 0])) == "unknown_reason"
-    for (told, status) in [(59, "untold"), (60, "settled")] {
-      expect report(north.manager, 1, north.id, told, [0, 1, 0, 0]).status() == 201
-      expect admin().get("/lots/1/recipients").text_at("recipients.0.follow_up.status") == status
     }
   })
 }

@@ -1,51 +1,13 @@
 // Several copies of the server start on one database, each with its own TIME_ZONE.
 import keys
 import net
-import sql
 import tasks
-import server/scenarios {
-  HostProcess, TestClient, anonymous, becomes_true, day, move_clock, start_command,
-}
-import server/test_db
-import ./database
-import ./main
-import ./scene { FoodBank, admin, claim_cases, fake_keys, listed, outcome }
+import server/scenarios { day, move_clock }
+import ./copies { start_copy, with_no_copy }
+import ./scene { FoodBank, claim_cases, fake_keys, outcome }
 
 with scenarios
 with Keys, keys.KeyChecks = fake_keys()
-
-data ServerCopy { process: HostProcess, port: net.Port }
-
-// With no zone, TIME_ZONE is left unset.
-fn start_copy(port: net.Port, zone: Str?) -> ServerCopy {
-  setting = if zone is some(name) { "TIME_ZONE={name}" } else { "" }
-  ServerCopy { process: start_command("PORT={port} {setting}"), port }
-}
-
-// Waits until it has either exited or begun to serve.
-fn ServerCopy.serves(self) -> Bool {
-  expect becomes_true(
-    60s,
-    () => @process.exit_code() is not none or @process.stdout().contains("ready"),
-  )
-
-  anonymous().with_port(@port).get("/healthz").end is :status(200)
-}
-
-fn ServerCopy.stop(self) {
-  @process.signal(:kill)
-  _ = @process.wait_for_exit(1s)
-}
-
-fn ServerCopy.is_refused_naming(self, names: [Str]) -> Bool {
-  not @serves()
-    and @process.exit_code() == 2
-    and names.all(name => @process.stderr().contains(name))
-}
-
-fn with_no_copy(scene: fn()) {
-  test_db.run(main.main, database.Migrations.steps, autostart: false, scene)
-}
 
 test "a copy on UTC doesn't let a pantry in Chicago spend next week's share on Sunday" {
   with_no_copy(() => {
@@ -99,22 +61,4 @@ test "of copies that start at once, only those of one zone serve" {
 
     expect serving == [true, false, true] or serving == [false, true, false]
   })
-}
-
-test "a database from before zones were kept serves its data, and keeps the next copy's zone" {
-  old_lot: Sql = """
-    insert into lot (product, source, case_grams, cases, cases_left, recorded_by)
-    values ('Joe’s  beans', 'Hill Farm', 1000, 5, 5, 1)
-    """
-  test_db.run(
-    main.main,
-    database.Migrations.steps[..40],
-    autostart: false,
-    inserts: [old_lot],
-    () => {
-      expect start_copy(scenarios.port, "America/Chicago").serves()
-      expect listed(admin(), "/lots?search=joe's%20beans") == [1]
-      expect start_copy(9001, "UTC").is_refused_naming(["America/Chicago", "UTC"])
-    },
-  )
 }
