@@ -1,6 +1,6 @@
 import keys
 import server/db { Schema }
-import server/scenarios { TestClient }
+import server/scenarios { TestClient, day, kill, move_clock, start }
 import server/test_db
 import ./database
 import ./main
@@ -122,6 +122,105 @@ test "a list of lots is refused if it's malformed, then if one is unknown, then 
       expect outcome(client.get("/call-sheet?lots=1,4")) == "not_recalled"
       expect sheet_for(client, "?lots=1{",1".repeat(100)}").lot_ids() == [1]
     }
+  })
+}
+
+// Lots 1 to 4 are recalled. Northside collected 6, 7, 0 and 2 of their cases, and has 3 of each
+// waiting. Eastside collected 20 of lot 4. Westside, pantry 3, has no claim.
+fn with_four_recalls(scene: fn(FoodBank, Pantry, Pantry)) {
+  with_server(() => {
+    bank = FoodBank()
+    north = bank.add_pantry("Northside", share: 100_000)
+    east = bank.add_pantry("Eastside", share: 100_000)
+    _ = bank.add_pantry("Westside")
+    for cases in [6, 7, 0, 2] {
+      id = north.reserve(bank.add_lot(30), cases + 3)
+      if cases > 0 { _ = pick_up(bank.warehouse, id, cases) }
+    }
+
+    _ = pick_up(bank.warehouse, east.reserve(4, 20), 20)
+    for lot in 1..=4 { _ = recall(bank.warehouse, lot) }
+    scene(bank, north, east)
+  })
+}
+
+test "a pantry is asked about a lot that it never collected, and each lot is shown in full" {
+  with_four_recalls((bank, _, _) => {
+    sheet = sheet_for(bank.coordinator)
+    expect sheet.rows() == ["Eastside 20 [4]", "Northside 15 [1, 2, 3, 4]"]
+    expect sheet.pantries[1].lots.map(
+      lot => (lot.follow_up.status, lot.follow_up.unaccounted_cases)
+    ) == [(:untold, 6), (:untold, 7), (:untold, 0), (:untold, 2)]
+    expect sheet_for(bank.coordinator, "?lots=4,1,4").rows()
+      == ["Eastside 20 [4]", "Northside 8 [1, 4]"]
+
+    reply = bank.coordinator.get("/call-sheet")
+    expect reply.int_at("lots.size") == 4
+    for id in 1..=4 {
+      expect reply.json_at("lots.{id - 1}") == bank.coordinator.get("/lots/{id}").body
+    }
+  })
+}
+
+test "a pantry moves down the sheet as it accounts for its cases, and then leaves it" {
+  with_four_recalls((bank, _, east) => {
+    _ = report(east.manager, 4, east.id, told: 1, cases: [12, 0, 0, 5])
+    expect sheet_for(bank.coordinator).rows() == ["Northside 15 [1, 2, 3, 4]", "Eastside 15 [4]"]
+
+    _ = report(east.manager, 4, east.id, told: 1, cases: [0, 10, 5, 5])
+    expect east.manager.get("/call-sheet").body == `{"pantries":[],"lots":[]}`
+  })
+}
+
+// Each pantry reports on lot 4, and only Northside holds any. The lot then gains 49 more reasons.
+fn outdate_reports_on_lot_4(bank: FoodBank) {
+  for (pantry_id, cases) in [(1, [5, 0, 0, 0]), (2, [0, 10, 5, 5]), (3, [0, 1, 0, 0])] {
+    expect report(bank.warehouse, 4, pantry_id, 1, cases).status() == 201
+  }
+
+  for n in 2..=50 {
+    expect recall(bank.coordinator, 4, "Danger {n}").status() == 200
+  }
+}
+
+// Northside only had cases of lot 3 waiting, and had miscounted those of lot 4.
+fn settle_lots_3_and_4(north: Pantry) {
+  expect report(north.manager, 3, north.id, told: 1, cases: [0, 0, 0, 0]).status() == 201
+  expect report(north.manager, 4, north.id, told: 50, cases: [0, 2, 0, 0]).status() == 201
+}
+
+test "neither waiting cases nor an earlier report's higher count keep a lot on a pantry's row" {
+  with_four_recalls((bank, north, _) => {
+    outdate_reports_on_lot_4(bank)
+    untold: List<Text> = ["Eastside 0 [4]", "Westside 0 [4]"]
+    expect sheet_for(bank.coordinator).rows() == ["Northside 18 [1, 2, 3, 4]"] + untold
+    expect sheet_for(bank.coordinator, "?lots=4").rows() == ["Northside 5 [4]"] + untold
+    expect sheet_for(north.manager).rows() == ["Northside 18 [1, 2, 3, 4]"]
+
+    settle_lots_3_and_4(north)
+    expect sheet_for(bank.coordinator).rows() == ["Northside 13 [1, 2]"] + untold
+    list = bank.coordinator.get("/lots/4/recipients")
+    expect list.text_at("recipients.1.name") == "Northside"
+    expect list.text_at("recipients.1.follow_up.status") == "settled"
+    expect list.int_at("recipients.1.collected_cases") == 2
+    expect list.int_at("recipients.1.waiting_cases") == 3
+  })
+}
+
+test "thirty years on, the sheet is the same" {
+  with_four_recalls((bank, north, _) => {
+    outdate_reports_on_lot_4(bank)
+    settle_lots_3_and_4(north)
+    earlier = bank.coordinator.get("/call-sheet")
+
+    kill()
+    move_clock(day * 10_958)
+    start([])
+    expect bank.coordinator.get("/call-sheet").body == earlier.body
+    expect sheet_for(bank.coordinator, "?lots=1").rows() == ["Northside 6 [1]"]
+    list = bank.coordinator.get("/lots/1/recipients")
+    expect list.text_at("recipients.0.name") == "Northside"
+    expect list.int_at("recipients.0.collected_cases") == 6
   })
 }
 
