@@ -1,8 +1,8 @@
 import keys
 import server/scenarios { day, move_clock }
 import ./scene {
-  FoodBank, add_manager, cancel, claim_cases, fake_keys, listed, move_to_zone, outcome, pick_up,
-  recall, set_share, with_server,
+  FoodBank, add_manager, amounts_in, cancel, claim_cases, fake_keys, listed, move_to_zone, outcome,
+  pick_up, recall, set_share, with_server,
 }
 
 with scenarios
@@ -229,7 +229,16 @@ test "asking to cancel one case doesn't cancel all ten" {
     (north, lot) = (bank.add_pantry("North", share: 10_000), bank.add_lot(10))
     id = north.reserve(lot, 10)
 
-    expect north.manager.post("/claims/{id}/cancel", `{"cases": 1}`).status() == 400
+    for body in [`{"cases": 1}`, `[]`, "junk"] {
+      expect north.manager.post("/claims/{id}/cancel", body).status() == 400
+    }
+
+    expect amounts_in(north.manager.get("/claims/{id}")) == [10, 0, 10, 0]
     expect bank.cases_left(lot) == 0
+    expect north.manager.post("/claims/9999/cancel", `{"cases": 1}`).status() == 400
+    expect cancel(north.manager, 9999).status() == 404
+
+    canceled = north.manager.post("/claims/{id}/cancel", `{}`)
+    expect canceled.status() == 200 and amounts_in(canceled) == [10, 0, 0, 10]
   })
 }

@@ -1,9 +1,11 @@
 // A coordinator passes a claim's waiting cases to another pantry.
+import json
 import keys
+import tasks
 import server/scenarios { day, move_clock }
 import ./scene {
-  FoodBank, Pantry, amounts_in, cancel, fake_keys, hand_over, outcome, pick_up, recall, saved_rows,
-  set_share, with_server, write_off,
+  FoodBank, Pantry, amounts_in, cancel, fake_keys, hand_over, listed, outcome, pick_up, recall,
+  saved_rows, set_share, with_server, write_off,
 }
 
 with scenarios
@@ -31,6 +33,7 @@ test "a handover moves the waiting cases and their weight, and leaves the stock 
   with_claim((bank, north, south) => {
     handed = hand_over(bank.coordinator, 1, south.id)
     expect handed.status() == 201 and amounts_in(handed) == [3, 0, 3, 0]
+    expect ["pantry_id", "lot_id", "grams"].map(name => handed.int_at(name)) == [south.id, 1, 4500]
     expect south.manager.get("/claims/2").body == handed.body
     expect amounts_in(north.manager.get("/claims/1")) == [5, 2, 0, 3]
     expect north.share().int_at("used_grams") == 3000 and south.share().int_at("used_grams") == 4500
@@ -47,12 +50,53 @@ test "a handover changes no share, lot, pickup or write-off" {
   })
 }
 
+test "the old claim has nothing left to hand over or collect" {
+  with_claim((bank, north, south) => {
+    _ = hand_over(bank.coordinator, 1, south.id)
+    expect refusal(bank, south) == "nothing_waiting" and refusal(bank, north) == "same_pantry"
+    expect outcome(pick_up(bank.warehouse, 1, 1)) == "over_claim"
+  })
+}
+
 test "the new claim can be collected, handed back and canceled" {
   with_claim((bank, north, south) => {
     id = hand_over(bank.coordinator, 1, south.id).int_at("id")
     expect outcome(pick_up(bank.warehouse, id, 1)) == "ok"
     back = hand_over(bank.coordinator, id, north.id).int_at("id")
     expect amounts_in(cancel(north.manager, back)) == [2, 0, 0, 2] and bank.cases_left(1) == 6
+  })
+}
+
+// Returns each recipient's name, and its cases claimed, collected, waiting and canceled.
+fn listed_amounts(bank: FoodBank, lot: Int) -> List<Text> {
+  list = json.parse(bank.coordinator.get("/lots/{lot}/recipients").body)
+  kinds = ["claimed", "collected", "waiting", "canceled"]
+  list.at("recipients").items().map(row => {
+    amounts = kinds.map(kind => row.at("{kind}_cases").int())
+    "{row.at("name").text()} {amounts}"
+  })
+}
+
+test "a lot's list has each pantry's part in a chain of handovers, though the last is sent twice" {
+  with_server(() => {
+    bank = FoodBank()
+    pantries = ["North", "East", "West"].map(name => bank.add_pantry(name, share: 12_000))
+    lot = bank.add_lot(12)
+    var id = pantries[0].reserve(lot, 12)
+    for (collected, receiver) in [(4, pantries[1]), (3, pantries[2])] {
+      _ = pick_up(bank.warehouse, id, collected)
+      id = hand_over(bank.coordinator, id, receiver.id).int_at("id")
+    }
+
+    _ = pick_up(bank.warehouse, id, 2)
+    expect listed_amounts(bank, lot)
+      == ["North [12, 4, 0, 8]", "East [8, 3, 0, 5]", "West [5, 2, 3, 0]"]
+
+    outcomes = tasks.map_index(2, _ => outcome(hand_over(bank.coordinator, id, pantries[0].id)))
+    expect outcomes.sorted() == ["nothing_waiting", "ok"]
+    expect listed(bank.coordinator, "/claims?lot_id={lot}").size == 4 and bank.cases_left(lot) == 0
+    expect listed_amounts(bank, lot)
+      == ["North [15, 4, 3, 8]", "East [8, 3, 0, 5]", "West [5, 2, 0, 3]"]
   })
 }
 

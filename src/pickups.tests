@@ -41,6 +41,18 @@ test "a claim lists its own pickups, and no other's" {
   })
 }
 
+test "a pickup is answered with its own record" {
+  with_server(() => {
+    bank = FoodBank()
+    id = bank.add_pantry("North", share: 9000).reserve(bank.add_lot(9), 5)
+    _ = pick_up(bank.warehouse, id, 1)
+
+    made = pick_up(bank.warehouse, id, 3)
+    expect made.status() == 201
+    expect ["id", "claim_id", "cases"].map(name => made.int_at(name)) == [2, id, 3]
+  })
+}
+
 test "only the warehouse records a pickup" {
   with_server(() => {
     bank = FoodBank()

@@ -4,7 +4,7 @@ import tasks
 import server/scenarios
 import ./scene {
   FoodBank, add_manager, cancel, claim_cases, fake_keys, hand_over, listed, outcome, pick_up,
-  queue_for_lot, reasons_in, recall, report, set_share, time_in, with_server,
+  queue_for_lot, reasons_in, recall, report, set_share, time_in, with_server, write_off,
 }
 
 with scenarios
@@ -21,6 +21,23 @@ test "when three pantries claim the last cases at once, one gets them" {
     })
 
     expect outcomes.sorted() == ["not_enough_stock", "not_enough_stock", "ok"]
+    expect bank.cases_left(lot) == 1
+  })
+}
+
+test "when the last cases are claimed and written off at once, one of the two gets them" {
+  with_server(() => {
+    bank = FoodBank()
+    (north, lot) = (bank.add_pantry("North", share: 9000), bank.add_lot(3))
+
+    (claimed, written_off) = simulate(only: [], () => {
+      tasks.all(
+        () => outcome(claim_cases(north.manager, lot, 2)),
+        () => outcome(write_off(bank.warehouse, lot, 2)),
+      )
+    })
+
+    expect [claimed, written_off].sorted() == ["not_enough_stock", "ok"]
     expect bank.cases_left(lot) == 1
   })
 }
@@ -98,7 +115,7 @@ test "a claim that races a recall is saved before it, or refused" {
   })
 }
 
-test "a recall isn't dated before a claim or a pickup that overtook it" {
+test "a recall isn't dated before a claim or a pickup that overtook it, and its list counts that" {
   is_pickup = each(false, true)
   with_server(() => {
     bank = FoodBank()
@@ -112,6 +129,8 @@ test "a recall isn't dated before a claim or a pickup that overtook it" {
     expect other.status() == 201
     expect time_in(recalled, "recalled_at")
       >= time_in(other, if is_pickup { "collected_at" } else { "claimed_at" })
+    expect bank.warehouse.get("/lots/{lot}/recipients").int_at("recipients.0.waiting_cases")
+      == if is_pickup { 2 } else { 4 }
   })
 }
 

@@ -44,6 +44,25 @@ test "a second recall leaves the first on record" {
   })
 }
 
+test "recalling a lot again, for a new reason or its first, changes no time and no recipient" {
+  with_server(() => {
+    bank = FoodBank()
+    lot = bank.add_lot(9)
+    _ = pick_up(bank.warehouse, bank.add_pantry("North", share: 9000).reserve(lot, 5), 3)
+    _ = recall(bank.warehouse, lot, "Listeria")
+    earlier = bank.warehouse.get("/lots/{lot}/recipients")
+
+    for reason in ["Peanuts", "Listeria"] {
+      reply = recall(bank.coordinator, lot, reason)
+      expect reply.status() == 200 and reasons_in(reply) == ["Listeria", "Peanuts"]
+      expect reply.text_at("recalled_at") == earlier.text_at("lot.recalled_at")
+    }
+
+    expect bank.warehouse.get("/lots/{lot}/recipients").json_at("recipients")
+      == earlier.json_at("recipients")
+  })
+}
+
 test "a pantry is told of a second recall's danger" {
   with_server(() => {
     bank = FoodBank()
