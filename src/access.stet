@@ -183,6 +183,11 @@ fn User.confined_to(self) -> Int? {
 
 // ## Tables
 
+// Fails with 404 unless one of these rows has the id.
+pub fn check_exists<T: sql.Named>(edit tx: Tx, rows: sql.Rows<T>, id: Int) {
+  _ = error.found(tx.one<Int>("select id from {rows} where id = {id}"))
+}
+
 pub type Accounts {}
 
 Accounts is tables.Shared {

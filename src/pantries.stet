@@ -31,7 +31,7 @@ fn show_pantry(user: User, edit tx: Tx, id: Int) -> Pantry {
 
 // Fails with 404 unless the user may reach the pantry.
 pub fn check_visible(user: User, edit tx: Tx, id: Int) {
-  _ = error.found(tx.one<Int>("select id from {access.visible_pantries(user)} where id = {id}"))
+  access.check_exists(edit tx, access.visible_pantries(user), id)
 }
 
 // A person dials this, so any form will do, as long as there's a number in it.

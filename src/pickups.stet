@@ -1,5 +1,4 @@
 // Warehouse staff record the cases that a pantry collects, in one trip or several.
-import error
 import json { Json }
 import sql { Row }
 import server/db { Page, Tx }
@@ -20,7 +19,7 @@ pub fn add_routes(edit router: http.Router<access.Credential>) {
 data Pickup is Json, Row { id: Int, claim_id: Int, cases: Int, collected_at: Moment }
 
 fn list_pickups(user: User, edit tx: Tx, id: Int, paging: Paging) -> Page<Pickup> {
-  _ = error.found(tx.one<Int>("select id from {access.visible_claims(user)} where id = {id}"))
+  access.check_exists(edit tx, access.visible_claims(user), id)
   tx.page<Pickup>(access.visible_pickups(user).where("claim_id = {id}"), "id", paging.page())
 }
 

@@ -1,6 +1,5 @@
 // A pantry says what it has heard of a recall, and what became of the food. Its manager records
 // that, or staff do.
-import error
 import format { Flat }
 import json { Json }
 import sql { Row }
@@ -33,7 +32,7 @@ data Report is Json, Row {
 }
 
 fn list_reports(user: User, edit tx: Tx, id: Int, paging: Paging) -> Page<Report> {
-  _ = error.found(tx.one<Int>("select id from {access.lots()} where id = {id}"))
+  access.check_exists(edit tx, access.lots(), id)
   tx.page<Report>(access.visible_reports(user).where("lot_id = {id}"), "id", paging.page())
 }
 

@@ -1,5 +1,4 @@
 // A coordinator gives each pantry a weekly share, by weight.
-import error
 import json { Json }
 import time { Date }
 import server/db { Tx }
@@ -34,8 +33,7 @@ fn show_share(user: User, edit tx: Tx, id: Int) -> ThisWeek {
 data Share is Json { weekly_grams: ShareGrams }
 
 fn save_share(coordinator: Coordinator, edit tx: Tx, id: Int, share: Share) -> Share {
-  pantries = access.pantries_to_edit(coordinator)
-  _ = error.found(tx.one<Int>("select id from {pantries} where id = {id}"))
+  pantries.check_visible(coordinator.user, edit tx, id)
   tx.execute("""
     insert into {access.shares_to_edit(coordinator)} (pantry_id, weekly_grams)
     values ({id}, {share.weekly_grams})

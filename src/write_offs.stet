@@ -1,5 +1,4 @@
 // Warehouse staff withdraw cases that are spoiled or were miscounted, and that nobody has claimed.
-import error
 import json { Json }
 import sql { Row }
 import server/db { Page, Tx }
@@ -27,7 +26,7 @@ data WriteOff is Json, Row {
 }
 
 fn list_write_offs(staff: Staff, edit tx: Tx, id: Int, paging: Paging) -> Page<WriteOff> {
-  _ = error.found(tx.one<Int>("select id from {access.lots()} where id = {id}"))
+  access.check_exists(edit tx, access.lots(), id)
   tx.page<WriteOff>(access.write_offs(staff).where("lot_id = {id}"), "id", paging.page())
 }
 
