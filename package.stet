@@ -5,10 +5,10 @@ limits src/main.stet
   may listen on ($HOST or 127.0.0.1):($PORT or 8080)
   may connect to $DATABASE_URL
 
-  // One file says which rows a statement can reach. Plain SQL can reach any.
+  // One module says which rows a statement can reach. Plain SQL can reach any.
   only src/access may use server/tables
   only src/ledger may use src/access.lots_for_ledger, src/access.claims_for_ledger
-  only src/ledger may use src/access.pickups_for_ledger, src/access.shares_to_lock
+  only src/ledger may use src/access.pickups_for_ledger, src/access.shares_for_ledger
   only src/ledger may use src/access.later_reasons_for_ledger, src/access.write_offs_for_ledger
   only src/ledger may use src/access.reports_for_ledger
   only src/weeks may use src/access.time_zone

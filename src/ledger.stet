@@ -67,7 +67,7 @@ pub fn lock_lot_of_claim(edit tx: Tx, user: User, claim_id: Int) -> Held {
 // What's been used has to be read in a later statement, to see what was claimed during the wait.
 pub fn lock_share(edit tx: Tx, user: User, pantry_id: Int) -> ShareGrams {
   tx.one<ShareGrams>("""
-    select weekly_grams from {access.shares_to_lock(user)}
+    select weekly_grams from {access.shares_for_ledger(user)}
     where pantry_id = {pantry_id} for no key update
     """)
     else 0
