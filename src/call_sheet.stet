@@ -2,15 +2,15 @@
 import error
 import format { Flat }
 import json { Json }
-import sql { Row }
 import server/db { Tx }
 import server/http
 import server/verbs { Verbs }
 import ./access { User }
 import ./fields { ReasonCount }
-import ./follow_up { FollowUp, LotCounts, Refusal, Tally }
-import ./holdings
+import ./follow_up { FollowUp, LotCounts, Refusal }
+import ./holdings { Holding }
 import ./lots { Lot }
+import ./pantries { Contact }
 
 pub fn add_routes(edit router: http.Router<access.Credential>) {
   // The sheet is never paged, and one lot's reasons may take 400 KB, or more from before their cap.
@@ -19,42 +19,35 @@ pub fn add_routes(edit router: http.Router<access.Credential>) {
   })
 }
 
-data Contact is Json, Row { name: Text, contact_name: Text, phone: Text }
-
-// A lot to ask a pantry about.
+// How the sheet shows a holding, which is a lot to ask its pantry about.
 data Topic is Json { lot_id: Int, collected_cases: Int, waiting_cases: Int, follow_up: FollowUp }
 
 data Call is Json { pantry_id: Int, contact: Flat<Contact>, lots: List<Topic>, cases_at_risk: Int }
 
 data Sheet is Json { pantries: List<Call>, lots: List<Lot> }
 
-// One recipient of one recalled lot.
-data Recipient is Row {
-  pantry_id: Int,
-  lot_id: Int,
-  reasons: ReasonCount,
-  collected_cases: Int,
-  waiting_cases: Int,
-  standing: Tally,
-}
+// How many reasons each of the sheet's lots has, by rising lot id.
+type ReasonCounts = Map<Int, ReasonCount>
 
-fn Recipient.topic(self) -> Topic {
+fn Topic.new(holding: Holding, counts: ReasonCounts) -> Topic {
+  reasons = counts.get(holding.lot_id) else panic("only the sheet's lots are read")
   Topic {
-    lot_id: @lot_id,
-    collected_cases: @collected_cases,
-    waiting_cases: @waiting_cases,
-    follow_up: follow_up.assess(@reasons, @collected_cases, @standing),
+    lot_id: holding.lot_id,
+    collected_cases: holding.collected_cases,
+    waiting_cases: holding.waiting_cases,
+    follow_up: holding.progress(reasons),
   }
 }
 
-spec fn is_settled(recipient: Recipient) -> Bool {
-  follow_up.settles(recipient.standing, recipient.reasons, recipient.collected_cases)
+spec fn is_settled(holding: Holding, counts: ReasonCounts) -> Bool {
+  counts.get(holding.lot_id) is some(reasons)
+    and follow_up.settles(holding.standing, reasons, holding.collected_cases)
 }
 
-spec fn is_called(recipient: Recipient, calls: [Call]) -> Bool {
+spec fn is_called(holding: Holding, calls: [Call]) -> Bool {
   any call in calls {
-    call.pantry_id == recipient.pantry_id
-      and any topic in call.lots { topic.lot_id == recipient.lot_id }
+    call.pantry_id == holding.pantry_id
+      and any topic in call.lots { topic.lot_id == holding.lot_id }
   }
 }
 
@@ -72,15 +65,26 @@ fn parse_lot_ids(list: Str) -> List<Int>? {
   ids.keys().sorted()
 }
 
-fn choose_lots(edit tx: Tx, filter: Filter) -> List<Int> {
-  list = filter.lots else return tx.all<Int>(
-    "select id from {access.lots()} where recalled_at is not null order by id"
-  )
+fn choose_lots(edit tx: Tx, filter: Filter) -> ReasonCounts {
+  chosen = if filter.lots is some(list) {
+    read_listed_lots(edit tx, list)
+  } else {
+    tx.all<LotCounts>("""
+      select * from {lots.counts()} as counted
+      where id in (select id from {access.lots()} where recalled_at is not null) order by id
+      """)
+  }
+
+  Map.of(chosen, lot => (lot.id, lot.reasons))
+}
+
+fn read_listed_lots(edit tx: Tx, list: Str) -> List<LotCounts> {
   ids = error.check_field("lots", parse_lot_ids(list), "must be 1 to 100 ids, with commas between")
-  found = tx.all<LotCounts>("select * from {lots.counts()} as lot where id = any({ids})")
+  found =
+    tx.all<LotCounts>("select * from {lots.counts()} as lot where id = any({ids}) order by id")
   if found.size < ids.size { fail error.not_found() }
   if found.any(lot => not lot.is_recalled()) { fail Refusal.not_recalled.error() }
-  ids
+  found
 }
 
 // This isn't paged, so nobody can take a part of it for the whole. Its reads all see one moment,
@@ -88,75 +92,63 @@ fn choose_lots(edit tx: Tx, filter: Filter) -> List<Int> {
 fn show_sheet(user: User, edit tx: Tx, filter: Filter) -> Sheet {
   // Nobody who was read is left off the sheet, unless they're settled.
   claim if succeeds {
-    every read_recipients returned found {
-      every recipient in found {
-        is_settled(recipient) or is_called(recipient, result.pantries)
+    last choose_lots returned counts and every read_holdings returned found {
+      every holding in found {
+        is_settled(holding, counts) or is_called(holding, result.pantries)
       }
     }
   }
 
-  lot_ids = choose_lots(edit tx, filter)
-  unsettled = find_unsettled(edit tx, user, lot_ids)
-  contacts =
-    read_contacts(edit tx, user, Set.of(unsettled.map(recipient => recipient.pantry_id)).keys())
+  counts = choose_lots(edit tx, filter)
+  unsettled = find_unsettled(edit tx, user, counts)
+  pantry_ids = Set.of(unsettled.map(holding => holding.pantry_id)).keys()
+  contacts = pantries.find_contacts(user, edit tx, pantry_ids)
 
   Sheet {
-    pantries: plan_calls(unsettled, contacts),
-    lots: lots.find_all(edit tx, Set.of(unsettled.map(recipient => recipient.lot_id)).keys()),
+    pantries: plan_calls(unsettled, counts, contacts),
+    lots: lots.find_all(edit tx, Set.of(unsettled.map(holding => holding.lot_id)).keys()),
   }
 }
 
 const lots_per_read = 100
 
-// Settled recipients pile up over the years, so they're dropped a few lots at a time.
-fn find_unsettled(edit tx: Tx, user: User, lot_ids: [Int]) -> List<Recipient> {
+// Settled holdings pile up over the years, so they're dropped a few lots at a time.
+fn find_unsettled(edit tx: Tx, user: User, counts: ReasonCounts) -> List<Holding> {
   claim if succeeds {
-    every read_recipients returned found {
-      every recipient in found { is_settled(recipient) or result.has(recipient) }
+    every read_holdings returned found {
+      every holding in found { is_settled(holding, counts) or result.has(holding) }
     }
   }
 
   claim if succeeds {
-    every recipient in result { not is_settled(recipient) }
+    every holding in result { not is_settled(holding, counts) }
   }
 
-  var unsettled = List<Recipient>()
+  var unsettled = List<Holding>()
+  lot_ids = counts.keys()
   for some_ids in lot_ids.chunks(lots_per_read) {
-    found = read_recipients(edit tx, user, some_ids)
-    unsettled.append(found.filter(recipient => recipient.topic().follow_up.status != :settled))
+    found = read_holdings(edit tx, user, some_ids)
+    unsettled.append(found.filter(holding => Topic(holding, counts).follow_up.status != :settled))
   }
 
   unsettled
 }
 
 // Returns them by rising lot id.
-fn read_recipients(edit tx: Tx, user: User, lot_ids: [Int]) -> List<Recipient> {
-  // Without `materialized`, a lot's reasons would be counted again for each of its recipients.
-  tx.all<Recipient>("""
-    with counted as materialized (select * from {lots.counts()} as lot where id = any({lot_ids}))
-    select holding.*, reasons
-    from {holdings.of_lots(user, lot_ids)} as holding join counted on counted.id = holding.lot_id
-    order by lot_id
-    """)
+fn read_holdings(edit tx: Tx, user: User, lot_ids: [Int]) -> List<Holding> {
+  tx.all<Holding>("select * from {holdings.of_lots(user, lot_ids)} as holding order by lot_id")
 }
 
-data Pantry is Row { id: Int, contact: Contact }
+fn plan_calls(
+  unsettled: [Holding],
+  counts: ReasonCounts,
+  contacts: Map<Int, Contact>,
+) -> List<Call> {
+  claim every holding in unsettled { is_called(holding, result) }
 
-fn read_contacts(edit tx: Tx, user: User, pantry_ids: [Int]) -> Map<Int, Contact> {
-  found = tx.all<Pantry>("""
-    select id, name, contact_name, phone
-    from {access.visible_pantries(user)} where id = any({pantry_ids})
-    """)
-
-  Map.of(found, pantry => (pantry.id, pantry.contact))
-}
-
-fn plan_calls(unsettled: [Recipient], contacts: Map<Int, Contact>) -> List<Call> {
-  claim every recipient in unsettled { is_called(recipient, result) }
-
-  var calls = unsettled.group_by(recipient => recipient.pantry_id).map((pantry_id, own) => {
-    contact = contacts.get(pantry_id) else panic("whoever sees a recipient sees its pantry")
-    topics = own.map(recipient => recipient.topic())
+  var calls = unsettled.group_by(holding => holding.pantry_id).map((pantry_id, own) => {
+    contact = contacts.get(pantry_id) else panic("whoever sees a holding sees its pantry")
+    topics = own.map(holding => Topic(holding, counts))
     cases_at_risk = topics.sum(topic => topic.follow_up.cases_at_risk())
     Call { pantry_id, contact: Flat(contact), lots: topics, cases_at_risk }
   })

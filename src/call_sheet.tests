@@ -1,4 +1,5 @@
 import keys
+import sql
 import server/db { Schema }
 import server/scenarios { TestClient, day, kill, move_clock, start }
 import server/test_db

@@ -1,9 +1,10 @@
 // Who has a lot, and what they last reported.
 import sql { Row }
 import ./access { User }
-import ./follow_up { Tally }
+import ./fields { ReasonCount }
+import ./follow_up { FollowUp, Tally }
 
-// One pantry's totals for one lot.
+// One pantry's part in one lot. The recall list and the call sheet are both made from these.
 pub data Holding is Row {
   lot_id: Int,
   pantry_id: Int,
@@ -12,6 +13,11 @@ pub data Holding is Row {
   waiting_cases: Int,
   canceled_cases: Int,
   standing: Tally,  // its last report, or zeros
+}
+
+// Returns how far the pantry has got, if the lot has been recalled for this many reasons.
+pub fn Holding.progress(self, reasons: ReasonCount) -> FollowUp {
+  follow_up.assess(reasons, @collected_cases, @standing)
 }
 
 // Has a row for each pantry that has claimed or reported on one of these lots, if the user may see

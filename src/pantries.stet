@@ -1,6 +1,7 @@
 // A coordinator keeps the list of pantries, and of whom to phone at each. A pantry is never
 // deleted, since a recall may need it years later.
 import error
+import format { Flat }
 import json { Json }
 import sql { Row }
 import server/db { Page, Tx }
@@ -19,7 +20,10 @@ pub fn add_routes(edit router: http.Router<access.Credential>) {
   changes.add(edit router, "PUT /pantries/:id", update_pantry)
 }
 
-data Pantry is Json, Row { id: Id<Pantries>, name: Text, contact_name: Text, phone: Text }
+// A pantry's name, and whom to phone there.
+pub data Contact is Json, Row { name: Text, contact_name: Text, phone: Text }
+
+data Pantry is Json, Row { id: Id<Pantries>, contact: Flat<Contact> }
 
 fn list_pantries(user: User, edit tx: Tx, paging: Paging) -> Page<Pantry> {
   tx.page<Pantry>(access.visible_pantries(user), "id", paging.page())
@@ -32,6 +36,12 @@ fn show_pantry(user: User, edit tx: Tx, id: Int) -> Pantry {
 // Fails with 404 unless the user may reach the pantry.
 pub fn check_visible(user: User, edit tx: Tx, id: Int) {
   access.check_exists(edit tx, access.visible_pantries(user), id)
+}
+
+// Returns the contact of each of these pantries that the user may reach, by its id.
+pub fn find_contacts(user: User, edit tx: Tx, ids: [Int]) -> Map<Int, Contact> {
+  found = tx.all<Pantry>("select * from {access.visible_pantries(user)} where id = any({ids})")
+  Map.of(found, pantry => (pantry.id.value, pantry.contact.value))
 }
 
 // A person dials this, so any form will do, as long as there's a number in it.

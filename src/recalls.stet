@@ -1,5 +1,6 @@
 // Staff recall a lot that's unsafe, and ask who has it.
 import error
+import format { Flat }
 import json { Json }
 import sql { Row }
 import server/db { Tx }
@@ -8,10 +9,11 @@ import server/row
 import server/verbs { Verbs }
 import ./access { Staff }
 import ./fields { Reason }
-import ./follow_up { FollowUp, Tally, Totals }
+import ./follow_up { FollowUp, Totals }
 import ./ledger
 import ./lots { Lot }
-import ./holdings
+import ./holdings { Holding }
+import ./pantries { Contact }
 import ./changes
 
 pub fn add_routes(edit router: http.Router<access.Credential>) {
@@ -65,31 +67,34 @@ fn recall_lot(staff: Staff, edit tx: Tx, id: Int, recall: Recall) -> Lot {
   lots.find(edit tx, id)
 }
 
-// One pantry's totals for a lot, with its contact as it is now.
+// How the recall list shows a holding, with its pantry's contact as it is now.
 data Recipient is Json {
   pantry_id: Int,
-  name: Text,
-  contact_name: Text,
-  phone: Text,
+  contact: Flat<Contact>,
   claimed_cases: Int,
   collected_cases: Int,
   collected_grams: Int,
   waiting_cases: Int,
   canceled_cases: Int,
-  follow_up: FollowUp? = none,  // once the lot is recalled
+  follow_up: FollowUp?,  // once the lot is recalled
 }
 
-Recipient is Row { skip follow_up }
-
-data RecipientRow is Row { recipient: Recipient, standing: Tally }
-
-fn RecipientRow.shown_for(self, lot: Lot) -> Recipient {
-  if lot.recalled_at is none { return @recipient }
-  progress = follow_up.assess(lot.recall_reasons.size, @recipient.collected_cases, @standing)
-  Recipient { ..@recipient, follow_up: progress }
+fn Recipient.new(holding: Holding, contact: Contact, lot: Lot) -> Recipient {
+  Recipient {
+    pantry_id: holding.pantry_id,
+    contact: Flat(contact),
+    claimed_cases: holding.claimed_cases,
+    collected_cases: holding.collected_cases,
+    collected_grams: holding.collected_cases * lot.case_grams,
+    waiting_cases: holding.waiting_cases,
+    canceled_cases: holding.canceled_cases,
+    follow_up: lot.recalled_at.map(_ => holding.progress(lot.recall_reasons.size)),
+  }
 }
 
 data RecallList is Json { lot: Lot, recipients: List<Recipient>, totals: Totals? }
+
+data HoldingAndContact is Row { holding: Holding, contact: Contact }
 
 // This isn't paged, so nobody can take a part of it for the whole. It even has a pantry that
 // canceled, in case cases left the dock without being recorded.
@@ -111,14 +116,13 @@ fn list_recipients(staff: Staff, edit tx: Tx, id: Int) -> RecallList {
   }
 
   lot = lots.find(edit tx, id)
-  rows = tx.all<RecipientRow>("""
-    select holding.*, name, contact_name, phone,
-      collected_cases * {lot.case_grams} as collected_grams
+  rows = tx.all<HoldingAndContact>("""
+    select holding.*, name, contact_name, phone
     from {holdings.of_lots(staff.user, [id])} as holding
       join {access.visible_pantries(staff.user)} on pantry.id = holding.pantry_id
     order by collected_cases desc, waiting_cases desc, pantry_id
     """)
-  recipients = rows.map(found => found.shown_for(lot))
+  recipients = rows.map(found => Recipient(found.holding, found.contact, lot))
 
   // All three reads see one moment, so only a bug can make them disagree. Staff would trust a short
   // list and stop phoning, where an error gets noticed.

@@ -173,9 +173,7 @@ test "a pantry that only reported is listed for good, and its cases don't make u
     expect list.recipients.map(recipient => recipient.pantry_id) == [east.id, north.id, south.id]
     expect list.recipients[1] == Recipient {
       pantry_id: north.id,
-      name: "North",
-      contact_name: "North's cook",
-      phone: "555-0100",
+      contact: Flat(Contact { name: "North", contact_name: "North's cook", phone: "555-0100" }),
       claimed_cases: 0,
       collected_cases: 0,
       collected_grams: 0,
@@ -206,9 +204,7 @@ test "the list has each pantry that claimed the lot, with those that hold the mo
     expect list.int_at("recipients.size") == 3
     expect json.decode<Recipient>(list.json_at("recipients.0")) == Recipient {
       pantry_id: east.id,
-      name: "East",
-      contact_name: "East's cook",
-      phone: "555-0100",
+      contact: Flat(Contact { name: "East", contact_name: "East's cook", phone: "555-0100" }),
       claimed_cases: 6,
       collected_cases: 4,
       collected_grams: 2000,
