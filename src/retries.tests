@@ -227,8 +227,8 @@ test "a retry that overtakes its first try is recorded once" {
   })
 }
 
-test "whatever fails, a write is saved whole or not at all, and its retry leaves it saved once" {
-  write = each(Write.all.filter(write => write.is_advised))
+// The write is saved whole or not at all, and its retry leaves it saved once.
+fn expect_safe_under_faults(write: Write) {
   with_room_for(write, (bank, north) => {
     rows_before = saved_rows()
     expect simulate(() => write.send(bank, north)).end is not :status(409)
@@ -238,6 +238,21 @@ test "whatever fails, a write is saved whole or not at all, and its retry leaves
     write.expect_saved_once(bank, north)
     expect rows_between == rows_before or rows_between == saved_rows()
   })
+}
+
+// A test only tries so many faults, so the two writes that take both locks have one each.
+test "whatever fails, a claim that's sent again with its key is made once" {
+  expect_safe_under_faults(:new_claim)
+}
+
+test "whatever fails, a handover that's sent again with its key is made once" {
+  expect_safe_under_faults(:handover)
+}
+
+test "whatever fails, any other write that's sent again with its key is recorded once" {
+  expect_safe_under_faults(
+    each(Write.all.filter(write => write.is_advised and write is not :new_claim | :handover))
+  )
 }
 
 test "two copies of a claim that race the cancellation that makes room get one reply" {
