@@ -69,10 +69,8 @@ fn choose_lots(edit tx: Tx, filter: Filter) -> ReasonCounts {
   chosen = if filter.lots is some(list) {
     read_listed_lots(edit tx, list)
   } else {
-    tx.all<LotCounts>("""
-      select * from {lots.counts()} as counted
-      where id in (select id from {access.lots()} where recalled_at is not null) order by id
-      """)
+    recalled = access.lots().where("recalled_at is not null")
+    tx.all<LotCounts>("select * from {lots.counts(recalled)} as lot order by id")
   }
 
   Map.of(chosen, lot => (lot.id, lot.reasons))
@@ -80,8 +78,8 @@ fn choose_lots(edit tx: Tx, filter: Filter) -> ReasonCounts {
 
 fn read_listed_lots(edit tx: Tx, list: Str) -> List<LotCounts> {
   ids = error.check_field("lots", parse_lot_ids(list), "must be 1 to 100 ids, with commas between")
-  found =
-    tx.all<LotCounts>("select * from {lots.counts()} as lot where id = any({ids}) order by id")
+  listed = access.lots().where("id = any({ids})")
+  found = tx.all<LotCounts>("select * from {lots.counts(listed)} as lot order by id")
   if found.size < ids.size { fail error.not_found() }
   if found.any(lot => not lot.is_recalled()) { fail Refusal.not_recalled.error() }
   found

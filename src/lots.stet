@@ -51,17 +51,17 @@ pub fn find_all(edit tx: Tx, ids: [Int]) -> List<Lot> {
 }
 
 // Counts each lot's reasons without reading them, since they may be long.
-pub fn counts() -> sql.Rows<LotCounts> {
+pub fn counts(chosen: sql.Rows<Lots>) -> sql.Rows<LotCounts> {
   """
     select id, cases,
       num_nonnulls(recall_reason) + (
         select count(*) from {access.later_reasons()} where later_reason.lot_id = lot.id) as reasons
-    from {access.lots()}
+    from {chosen}
     """
 }
 
 pub fn find_counts(edit tx: Tx, id: Int) -> LotCounts {
-  error.found(tx.find<LotCounts>(counts(), id))
+  error.found(tx.find<LotCounts>(counts(access.lots()), id))
 }
 
 // It may be as long as a name, without the white space that a search ignores.
